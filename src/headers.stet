@@ -1,0 +1,74 @@
+// Page 0, which every release can read. Numbers are little-endian.
+//
+//   0   "PAGEROLL"
+//   8   how many commits have been made (8 bytes)
+//   16  how many records there are (8 bytes)
+//   24  how many pages the file has, the root's page, and the first free page (4 bytes each)
+//   36  how many pages use layout 1, layout 2 and so on (4 bytes each), up to the seal
+//
+// The counts have room for layouts that don't exist yet, so that today's releases will know to
+// refuse a store that uses one.
+import ./census { Census }
+import ./layouts { Layout }
+import ./seals { Damaged, PageId, body_size, damaged_page, link_from }
+
+const magic = "PAGEROLL"
+const counts_at = 36
+
+// A store with no records has no root, and so no page that any release would be unable to read.
+pub data Header {
+  commits: Size = 0,
+  records: Size = 0,
+  page_count: u32 = 1,
+  root: PageId? = none,
+  first_free: PageId? = none,
+  census: Census = Census.new(),
+}
+
+// The store has pages in a layout that's newer than any release here.
+pub data LaterLayout { number: Int }
+
+pub fn Header.free_pages(self) -> Int { Int(@page_count) - 1 - @census.total() }
+
+pub fn encode(header: Header) -> List<u8> {
+  var body = copy magic.bytes
+  body.put_le64(u64(header.commits))
+  body.put_le64(u64(header.records))
+  body.put_le32(header.page_count)
+  body.put_le32(header.root else 0)
+  body.put_le32(header.first_free else 0)
+  for layout in Layout.all { body.put_le32(u32(header.census.count(layout))) }
+  seals.seal(0, body)
+}
+
+pub fn decode(image: [u8]) -> Header {
+  if not image.starts_with(magic) { fail Damaged { problem: "it doesn't start with a header" } }
+  body = seals.unseal(0, image)
+  for number in Layout.all.size + 1..=(body_size - counts_at) / 4 {
+    if count_in(body, number) > 0 { fail LaterLayout { number } }
+  }
+
+  header = Header {
+    commits: Size.of(body.load_le64(8)) else fail impossible(),
+    records: Size.of(body.load_le64(16)) else fail impossible(),
+    page_count: body.load_le32(24),
+    root: link_from(body.load_le32(28)),
+    first_free: link_from(body.load_le32(32)),
+    census: Census.of(count_in(body, 1), count_in(body, 2), count_in(body, 3)),
+  }
+
+  if not adds_up(header) { fail impossible() }
+  header
+}
+
+fn count_in(body: [u8], layout_number: Int) -> Size {
+  Int(body.load_le32(counts_at + 4 * (layout_number - 1)))
+}
+
+fn adds_up(header: Header) -> Bool {
+  header.free_pages() >= 0
+    and (header.first_free is none) == (header.free_pages() == 0)
+    and (header.root is none) == (header.census.total() == 0)
+}
+
+fn impossible() -> Damaged { damaged_page(0, "has counts that don't add up") }
