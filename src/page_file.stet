@@ -1,0 +1,136 @@
+// A store's files. Its folder has `pages`, and while a commit is under way, `journal`.
+//
+// A commit happens at the moment that its journal is saved. Its pages are then overwritten in
+// place, and the journal is removed. If a kill comes in between, readers take those pages from the
+// journal, and the next writer finishes the job. The header is one of those pages, so its counts
+// always belong to the pages that are read with it.
+import io
+import ./headers { Header }
+import ./journals { Journal }
+import ./layouts { page_size }
+import ./seals { Damaged, PageId, damaged_page }
+
+pub type Access = reading | writing
+
+// `header` is that of the last commit, and `unfinished` is that commit if `file` may lack it.
+pub type PageFile { folder: Path, file: io.File, pub readonly header: Header, unfinished: Journal? }
+
+// The commit has happened, but only the journal has all of it.
+pub data Unfinished { cause: io.Error }
+
+fn pages_path(folder: Path) -> Path { "{folder}/pages" }
+
+fn journal_path(folder: Path) -> Path { "{folder}/journal" }
+
+pub fn create(folder: Path) {
+  io.make_folders(folder)
+  if io.exists(journal_path(folder)) { fail io.error(journal_path(folder), :exists) }
+  io.save_new(pages_path(folder), headers.encode(Header {}))
+}
+
+// Waits until no other run is writing, and for a writer, until none is reading. It changes nothing.
+pub fn open(folder: Path, access: Access) -> PageFile {
+  claim io.File.write_at never called, io.File.resize never called
+  claim io.save_with never called, io.remove never called
+
+  path = pages_path(folder)
+  file = if access is :writing { io.open_to_write(path, create: false) } else { io.open(path) }
+  file.lock(shared: access is :reading)
+
+  unfinished = read_journal(folder)
+  header = if unfinished is some(journal) { header_after(file, journal) } else { header_in(file) }
+  PageFile { folder, file, header, unfinished }
+}
+
+fn read_journal(folder: Path) -> Journal? {
+  saved = io.read(journal_path(folder)) catch io.Error { reason: :missing, .. } { return none }
+  journals.decode(saved)
+}
+
+fn header_in(file: io.File) -> Header {
+  header = headers.decode(read_image(file, 0))
+  if file.size() != offset_of(header.page_count) {
+    fail Damaged { problem: "the page file should have exactly {header.page_count} pages" }
+  }
+
+  header
+}
+
+fn header_after(file: io.File, journal: Journal) -> Header {
+  header = headers.decode(journal.image(0) else fail foreign_journal())
+  if file.size() < offset_of(journal.old_page_count()) { fail foreign_journal() }
+  if journal.page_ids().any(id => id >= header.page_count) { fail foreign_journal() }
+
+  // The file's own header may be torn. If it isn't, it shows whether someone has restored just one
+  // of the two files from a backup.
+  stored = headers.decode(read_image(file, 0)) catch Damaged(_) { return header }
+  if stored != header and stored.commits + 1 != header.commits { fail foreign_journal() }
+  header
+}
+
+fn foreign_journal() -> Damaged {
+  Damaged { problem: "the journal doesn't belong to the page file" }
+}
+
+fn offset_of(id: PageId) -> Size { Int(id) * page_size }
+
+fn read_image(file: io.File, id: PageId) -> List<u8> {
+  file.read_exact(offset_of(id), page_size)
+    else fail damaged_page(id, "is past the end of the file")
+}
+
+pub fn PageFile.read(self, id: PageId) -> List<u8> {
+  if @unfinished is some(journal) and journal.image(id) is some(image) { return copy image }
+  read_image(@file, id)
+}
+
+// Finishes the commit that an earlier run left, if there is one. A writer has to start with this.
+pub fn PageFile.recover(edit self) {
+  journal = @unfinished else return
+
+  // The earlier run may have been killed before the journal's name was durable.
+  io.sync_parent(journal_path(@folder))
+
+  // If its sync failed, the blocks that it added may never be saved unless they're added anew.
+  @file.resize(offset_of(journal.old_page_count()))
+  @apply(journal)
+  @unfinished = none
+}
+
+// Makes the header and the pages that `fill` adds durable, all or none.
+pub fn PageFile.commit(edit self, header: Header, fill: fn(edit Journal)) {
+  require @unfinished is none
+
+  next = Header { ..header, commits: @header.commits + 1 }
+  var journal = Journal(@header.page_count)
+  journal.add(headers.encode(next))
+  fill(edit journal)
+
+  io.save_with(journal_path(@folder), add => {
+    add(journal.bytes)
+    add(journal.checksum())
+  })
+
+  @header = next
+  @apply(journal) catch cause {
+    @unfinished = journal
+    fail Unfinished { cause }
+  }
+}
+
+fn PageFile.apply(self, journal: Journal) {
+  // The journal stays until the pages are safe without it.
+  claim before io.remove(_, _) { io.File.sync returned _ }
+
+  for id in journal.page_ids() {
+    @file.write_at(
+      offset_of(id),
+      journal.image(id) else panic("a journal has the pages that it lists"),
+    )
+  }
+
+  @file.sync()
+
+  // If a power cut brings the journal back, applying it again does no harm.
+  io.remove(journal_path(@folder), durable: false)
+}

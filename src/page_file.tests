@@ -1,0 +1,94 @@
+import system { FakeDisk }
+import ./census { Census }
+
+with Fs, Disk, FileInfo, FileControl = FakeDisk.new()
+
+// Commits a store of `count` pages, which all hold that number.
+fn fill_store(count: u8) {
+  var store = open("db", :writing)
+  store.recover()
+  header = Header { page_count: u32(count) + 1, root: 1, census: Census.of(count, 0, 0) }
+  store.commit(
+    header,
+    (edit journal) => for id in 1..=count { journal.add(seals.seal(u32(id), [count])) },
+  )
+}
+
+// Returns the number of pages in the store, and checks that they're all from one commit.
+fn stored_count() -> Int {
+  store = open("db", :reading)
+  count = store.header.census.total()
+  for id in 1..=count {
+    expect store.read(u32(id)) == seals.seal(u32(id), [u8(count)])
+  }
+
+  count
+}
+
+// Leaves a commit of three pages in the journal, with too little room to apply it.
+fn leave_journal() {
+  create("db")
+  fill_store(1)
+  Fs.free_bytes = 5 * page_size
+  expect fill_store(3) fails Unfinished { .. }
+  Fs.free_bytes = 1 << 20
+}
+
+test "a commit is read back, and leaves no journal" {
+  create("db")
+  expect stored_count() == 0
+  fill_store(2)
+  expect stored_count() == 2 and io.list_names("db") == ["pages"]
+  expect create("db") fails io.Error { reason: :exists, .. }
+}
+
+test "a power cut at any point leaves the old commit or the new" {
+  create("db")
+  fill_store(2)
+  Disk.garbles_torn_writes = true
+  cut = each(0..=20)
+  Disk.power_loss_after = cut
+  was_saved = {
+    fill_store(4)
+    true
+  } catch _ {
+    false
+  }
+
+  if cut == 20 { expect was_saved }
+
+  Disk.restart(each(0..10))
+  count = stored_count()
+  expect count == 4 or (count == 2 and not was_saved)
+
+  fill_store(5)
+  expect stored_count() == 5
+}
+
+test "a reader sees an unfinished commit without writing, and a writer finishes it" {
+  leave_journal()
+  before = copy Fs.files
+  expect stored_count() == 3 and Fs.files == before
+
+  var store = open("db", :writing)
+  store.recover()
+  expect io.list_names("db") == ["pages"] and header_in(store.file) == store.header
+}
+
+test "a journal isn't applied to a page file from a backup" {
+  leave_journal()
+  io.save("db/pages", headers.encode(Header {}) + seals.seal(1, []))
+  expect open("db", :writing) fails Damaged {
+    problem: "the journal doesn't belong to the page file",
+  }
+
+  io.remove("db/pages")
+  expect create("db") fails io.Error { reason: :exists, .. }
+}
+
+test "a page file of the wrong size is refused" {
+  create("db")
+  fill_store(2)
+  io.open_to_write("db/pages").resize(each(0, 2 * page_size, 3 * page_size + 1))
+  expect open("db", :reading) fails Damaged { .. }
+}
