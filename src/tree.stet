@@ -1,0 +1,143 @@
+// A B+ tree of records, in pages that may each have a different layout.
+//
+// A branch's first cell has the same key as its parent's cell for it, which is empty on the tree's
+// left edge. So branches split and join just as leaves do.
+import ./layouts { Layout, max_key_size }
+import ./nodes { Cell, Node }
+import ./pager { Pager }
+import ./pages { child_cell, child_of }
+import ./seals { Damaged, PageId, damaged_page }
+
+pub type BadRecord = key_size(Size) | too_large(size: Size, layout: Layout)
+
+// A branch on the way to a leaf, and which of its children comes next.
+data Step { page: PageId, index: Size, is_last_child: Bool }
+
+// `steps` starts at the root.
+data Route { steps: List<Step>, leaf: PageId }
+
+pub fn check_record(key: [u8], value: [u8], layout: Layout) {
+  if not (1 <= key.size <= max_key_size) { fail BadRecord.key_size(key.size) }
+  if not layout.holds_record(key, value) { fail BadRecord.too_large(key.size + value.size, layout) }
+}
+
+pub fn misplaced(id: PageId) -> Damaged {
+  damaged_page(id, "doesn't belong where its parent has it")
+}
+
+// Returns the way to the leaf that the key belongs in, or none if the tree is empty.
+fn route_to(edit store: Pager, key: [u8]) -> Route? {
+  var page = try store.header.root, steps = List<Step>()
+  var level = store.with_node(page, node => node.level)
+  loop {
+    child = store.with_node(page, node => {
+      if node.level != level { fail misplaced(page) }
+      if node.is_leaf() { return none }
+
+      after = node.cells.partition_point(cell => not key.less(cell.key))
+      if after == 0 { fail misplaced(page) }
+      steps.push(Step { page, index: after - 1, is_last_child: after == node.cells.size })
+      some(child_of(node.cells[after - 1]))
+    })
+
+    page = child else return Route { steps, leaf: page }
+    level -= 1
+  }
+}
+
+pub fn get(edit store: Pager, key: [u8]) -> List<u8>? {
+  route = try route_to(edit store, key)
+  store.with_node(route.leaf, leaf => leaf.find(key).map(at => copy leaf.cells[at].value))
+}
+
+pub fn put(edit store: Pager, key: [u8], value: [u8]) {
+  layout = store.write_layout
+  check_record(key, value, layout)
+  if store.header.root is none { store.set_root(store.add_node(Node(0, []))) }
+
+  route = route_to(edit store, key) else panic("the tree has a root")
+  (is_new, is_last, fits) = store.edit_node(route.leaf, (edit leaf) => {
+    is_added = leaf.put(Cell { key, value })
+    (is_added, leaf.cells[leaf.cells.size - 1].key == key, leaf.fits(layout))
+  })
+
+  if is_new { store.count_records(1) }
+  if fits { return }
+
+  is_append = is_new and is_last and route.steps.all(step => step.is_last_child)
+  settle(edit store, route, if is_append { :appended } else { :grew })
+}
+
+// What has happened to a route's leaf.
+type Cause = grew | appended
+
+// Works up from the leaf, and splits each page of the route that no longer fits.
+fn settle(edit store: Pager, route: Route, cause: Cause) {
+  var page = route.leaf
+  for step in reverse route.steps {
+    if is_overfull(edit store, page) { rebuild(edit store, step.page, step.index, 1, cause) }
+    page = step.page
+  }
+
+  while is_overfull(edit store, page) {
+    level = store.with_node(page, node => node.level)
+    page = store.add_node(Node(level + 1, [child_cell([], page)]))
+    store.set_root(page)
+    rebuild(edit store, page, 0, 1, cause)
+  }
+}
+
+fn is_overfull(edit store: Pager, page: PageId) -> Bool {
+  layout = store.layout_of(page)
+  store.with_node(page, node => not node.fits(layout))
+}
+
+// Replaces `count` of a branch's children with as many pages as their cells need.
+fn rebuild(edit store: Pager, parent: PageId, first: Size, count: Size, cause: Cause) {
+  (level, links) =
+    store.with_node(parent, node => (node.level - 1, copy node.cells[first..first + count]))
+
+  // The first child is freed last, so that the first piece goes back in its page.
+  var cells = List<Cell>()
+  for link in reverse links {
+    child = store.remove_node(child_of(link))
+    if child.level != level { fail misplaced(child_of(link)) }
+    cells = child.into_cells() + cells
+  }
+
+  pieces = cut(Node(level, cells), store.write_layout, cause)
+  keys = lowest_keys(links[0].key, pieces)
+  var new_links = List<Cell>()
+  for at, piece in take pieces { new_links.push(child_cell(keys[at], store.add_node(piece))) }
+
+  store.edit_node(parent, (edit node) => {
+    for _ in links { _ = node.remove(first) }
+    for link in new_links { node.put(link) }
+  })
+}
+
+fn cut(take node: Node, layout: Layout, cause: Cause) -> List<Node> {
+  // When keys arrive in order, nothing more will go in the left page, so it's left full.
+  appended = if cause is :appended and node.is_leaf() {
+    some(node.remove(node.cells.size - 1))
+  } else {
+    none
+  }
+
+  var pieces = List<Node>()
+  nodes.split(node, layout, edit pieces)
+  if appended is some(record) { pieces.push(Node(0, [record])) }
+  pieces
+}
+
+// Returns the key that the parent needs for each piece.
+fn lowest_keys(first_key: [u8], pieces: [Node]) -> List<List<u8>> {
+  List.filled_by(pieces.size, at => {
+    if at == 0 { return copy first_key }
+
+    first = pieces[at].cells[0].key
+    if not pieces[at].is_leaf() { return copy first }
+    below = pieces[at - 1].cells
+    nodes.separator(below[below.size - 1].key, first)
+  })
+}
