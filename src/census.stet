@@ -20,6 +20,8 @@ pub fn Census.count(self, layout: Layout) -> Size { @counts[Int(layout)] }
 
 pub fn Census.total(self) -> Int { @counts[0] + @counts[1] + @counts[2] }
 
+pub fn Census.add_page(edit self, layout: Layout) { @counts[Int(layout)] += 1 }
+
 // Records that one page has changed its layout. A page that isn't in the tree has none.
 pub fn Census.record_change(edit self, was: Layout?, now: Layout?) {
   claim fails == (was is some(layout) and (old self).count(layout) == 0)
@@ -34,7 +36,7 @@ pub fn Census.record_change(edit self, was: Layout?, now: Layout?) {
     @counts[Int(layout)] -= 1
   }
 
-  if now is some(layout) { @counts[Int(layout)] += 1 }
+  if now is some(layout) { @add_page(layout) }
 }
 
 pub fn Census.unreadable_pages(self, release: Release) -> Int {

@@ -120,9 +120,13 @@ pub fn Pager.add_node(edit self, take node: Node) -> PageId {
   id
 }
 
+pub fn used_in_free_list(id: PageId) -> Damaged {
+  damaged_page(id, "is in use, but is in the free list")
+}
+
 fn Pager.claim_page(edit self) -> PageId {
   if @header.first_free is some(id) {
-    :free(next) = @cached(id) else fail damaged_page(id, "is in use, but is in the free list")
+    :free(next) = @cached(id) else fail used_in_free_list(id)
     @header.first_free = next
     return id
   }
