@@ -68,14 +68,34 @@ pub fn put(edit store: Pager, key: [u8], value: [u8]) {
   settle(edit store, route, if is_append { :appended } else { :grew })
 }
 
-// What has happened to a route's leaf.
-type Cause = grew | appended
+// Returns false, and writes nothing, if there's no such record.
+pub fn remove(edit store: Pager, key: [u8]) -> ignorable Bool {
+  route = route_to(edit store, key) else return false
+  at = store.with_node(route.leaf, leaf => leaf.find(key)) else return false
+  _ = store.edit_node(route.leaf, (edit leaf) => leaf.remove(at))
+  store.count_records(-1)
+  settle(edit store, route, :shrank)
+  shorten(edit store)
+  true
+}
 
-// Works up from the leaf, and splits each page of the route that no longer fits.
+// What has happened to a route's leaf.
+type Cause = grew | appended | shrank
+
+// Works up from the leaf, and splits each page of the route that no longer fits. After a removal,
+// it also joins each one that's mostly empty with a neighbor.
 fn settle(edit store: Pager, route: Route, cause: Cause) {
   var page = route.leaf
   for step in reverse route.steps {
-    if is_overfull(edit store, page) { rebuild(edit store, step.page, step.index, 1, cause) }
+    if is_overfull(edit store, page) {
+      rebuild(edit store, step.page, step.index, 1, cause)
+    } else if cause is :shrank and is_sparse(edit store, page) {
+      children = store.with_node(step.page, node => node.cells.size)
+      if children >= 2 {
+        rebuild(edit store, step.page, min(step.index, children - 2), 2, cause)
+      }
+    }
+
     page = step.page
   }
 
@@ -85,6 +105,22 @@ fn settle(edit store: Pager, route: Route, cause: Cause) {
     store.set_root(page)
     rebuild(edit store, page, 0, 1, cause)
   }
+}
+
+// Drops the root while it's a branch with one child, or a leaf with no records.
+fn shorten(edit store: Pager) {
+  while store.header.root is some(root) {
+    is_needed = store.with_node(root, node => node.cells.size >= if node.is_leaf() { 1 } else { 2 })
+    if is_needed { return }
+
+    dropped = store.remove_node(root)
+    store.set_root(dropped.cells.first().map(link => child_of(link)))
+  }
+}
+
+fn is_sparse(edit store: Pager, page: PageId) -> Bool {
+  layout = store.layout_of(page)
+  store.with_node(page, node => node.is_sparse(layout))
 }
 
 fn is_overfull(edit store: Pager, page: PageId) -> Bool {
@@ -101,7 +137,7 @@ fn rebuild(edit store: Pager, parent: PageId, first: Size, count: Size, cause: C
   var cells = List<Cell>()
   for link in reverse links {
     child = store.remove_node(child_of(link))
-    if child.level != level { fail misplaced(child_of(link)) }
+    if child.level != level or not precede(child.cells, cells) { fail misplaced(child_of(link)) }
     cells = child.into_cells() + cells
   }
 
@@ -114,6 +150,10 @@ fn rebuild(edit store: Pager, parent: PageId, first: Size, count: Size, cause: C
     for _ in links { _ = node.remove(first) }
     for link in new_links { node.put(link) }
   })
+}
+
+fn precede(left: [Cell], right: [Cell]) -> Bool {
+  left.is_empty() or right.is_empty() or left[left.size - 1].key.less(right[0].key)
 }
 
 fn cut(take node: Node, layout: Layout, cause: Cause) -> List<Node> {

@@ -1,5 +1,6 @@
 import io
 import system { FakeDisk }
+import ./audit { audit }
 import ./helpers { count_by_hand, edit_as, filler, long_key, new_store, records_in }
 import ./page_file
 
@@ -68,4 +69,33 @@ test "a branch that links to itself is damage" {
   store.set_root(store.add_node(Node(1, [child_cell([], 1)])))
   expect get(edit store, "k") fails Damaged { .. }
   expect records_in(store) fails Damaged { .. }
+}
+
+test "removing every record leaves no page, and the pages are used again" {
+  var store = new_store(each(1..=3))
+  stride = each(1, 299, 7)
+  for i in 0..300 { put(edit store, long_key(i), filler(700)) }
+  for i in 0..300 {
+    expect remove(edit store, long_key(i * stride % 300))
+    if i % 50 == 0 { audit(store) }
+    if i == 298 { expect store.header.census.total() == 1 }
+  }
+
+  expect not remove(edit store, long_key(0))
+  store.commit()
+  expect count_by_hand(io.read("db/pages")) == [0, 0, 0] and store.header.census.admits(1)
+
+  // This is taken now because a removal can add a page, if it joins keys with different prefixes.
+  page_count = store.header.page_count
+  for i in 0..300 { put(edit store, long_key(i), filler(700)) }
+  expect store.header.page_count == page_count
+  audit(store)
+}
+
+test "removing a key that isn't there converts nothing" {
+  page_file.create("db")
+  edit_as(1, (edit store) => put(edit store, "a", "1"))
+  before = copy Fs.files
+  edit_as(3, (edit store) => { expect not remove(edit store, "b") })
+  expect Fs.files == before
 }
