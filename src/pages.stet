@@ -42,7 +42,8 @@ pub fn encode(id: PageId, page: Page) -> List<u8> {
 }
 
 fn put_node(edit body: List<u8>, layout: Layout, node: Node) {
-  require node.fits(layout)
+  // A page that couldn't be read back is never written.
+  require node.fits(layout), node.cells.all(cell => is_possible(cell, layout, node.level))
 
   prefix_size = node.prefix_size(layout)
   body.push(layout.number)

@@ -2,7 +2,7 @@
 //
 // A branch's first cell has the same key as its parent's cell for it, which is empty on the tree's
 // left edge. So branches split and join just as leaves do.
-import ./layouts { Layout, max_key_size }
+import ./layouts { Layout, Release, can_read, max_key_size }
 import ./nodes { Cell, Node }
 import ./pager { Pager }
 import ./pages { child_cell, child_of }
@@ -77,6 +77,22 @@ pub fn remove(edit store: Pager, key: [u8]) -> ignorable Bool {
   settle(edit store, route, :shrank)
   shorten(edit store)
   true
+}
+
+// Converts the pages on the way to the key that the target can't read, and splits any that no
+// longer fit. Returns the lowest key of the leaf after this one, or none if it's the last.
+pub fn convert_route(edit store: Pager, key: [u8], target: Release) -> List<u8>? {
+  route = try route_to(edit store, key)
+  next_key = route.steps
+    .last_where(step => not step.is_last_child)
+    .map(step => store.with_node(step.page, node => copy node.cells[step.index + 1].key))
+
+  for page in route.steps.map(step => step.page) + [route.leaf] {
+    if not can_read(target, store.layout_of(page)) { store.convert(page) }
+  }
+
+  settle(edit store, route, :grew)
+  next_key
 }
 
 // What has happened to a route's leaf.

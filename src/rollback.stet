@@ -1,0 +1,79 @@
+// Says what keeps an older release from opening a store, and converts those pages back.
+import ./layouts { Layout, Release, can_read, written_by }
+import ./nodes { Node }
+import ./pager { Pager }
+import ./seals { Damaged, damaged_page }
+import ./tree
+import ./walk
+
+// A downgrade commits whenever it has changed this many pages, which bounds its memory and its
+// journal, and is the most that a kill can undo.
+pub const batch_pages = 2048
+
+// A record that's too large for the older layout. `size` counts its key and its value.
+pub data Misfit { key: List<u8>, size: Size }
+
+// `pages` are those that the older release can't read, and `overfull` is how many of those have
+// more in them than a page of its layout holds.
+pub data Blockers { pages: Size = 0, overfull: Size = 0, misfits: List<Misfit> = [] }
+
+pub data Refused { misfits: List<Misfit> }
+
+pub fn blockers(store: Pager, target: Release) -> Blockers {
+  var found = Blockers {}
+  if store.header.census.admits(target) { return found }
+
+  walk.each_page(store, (_, layout, node) => if not can_read(target, layout) {
+    found.pages += 1
+    if not node.fits(written_by(target)) { found.overfull += 1 }
+    if node.is_leaf() { found.misfits.append(misfits_in(node, written_by(target))) }
+  })
+
+  if found.pages != store.header.census.unreadable_pages(target) { fail miscounted() }
+  found
+}
+
+fn miscounted() -> Damaged { damaged_page(0, "miscounts the pages that need converting") }
+
+fn misfits_in(leaf: Node, layout: Layout) -> List<Misfit> {
+  // It names every record that's over the limit, and no others.
+  claim every record in leaf.cells {
+    if record.size() > layout.max_record_size { result.any(misfit => misfit.key == record.key) }
+  }
+
+  claim every misfit in result { misfit.size > layout.max_record_size }
+
+  leaf.cells
+    .filter(record => not layout.holds_record(record.key, record.value))
+    .map(record => Misfit { key: record.key, size: record.size() })
+}
+
+// Converts every page that the target can't read, and returns how many there were. The store is
+// whole after each batch, so a downgrade that's killed can simply be run again.
+pub fn downgrade(edit store: Pager, target: Release, batch: Size = batch_pages) -> Size {
+  // Nothing is converted or saved unless a search has found no record that's too large.
+  claim before tree.convert_route(_, _, _) {
+    any blockers(_, release) returned found { release == target and found.misfits.is_empty() }
+  }
+
+  claim before Pager.commit(_) {
+    any blockers(_, release) returned found { release == target and found.misfits.is_empty() }
+  }
+
+  claim if succeeds { store.header.census.admits(target) }
+
+  if store.header.census.admits(target) { return 0 }
+  found = blockers(store, target)
+  if not found.misfits.is_empty() { fail Refused { misfits: found.misfits } }
+
+  store.write_as(target)
+  var next_key: List<u8>? = some([])
+  while not store.header.census.admits(target) {
+    key = next_key else fail miscounted()
+    next_key = tree.convert_route(edit store, key, target)
+    if store.changed_pages() >= batch { store.commit() }
+  }
+
+  store.commit()
+  found.pages
+}

@@ -1,0 +1,87 @@
+import io
+import system { FakeDisk }
+import ./audit { audit }
+import ./helpers { Records, count_by_hand, edit_as, filler, long_key, records_in }
+import ./page_file
+import ./pager { Unreadable }
+
+with Fs, Disk, FileInfo, FileControl = FakeDisk.new()
+
+fn downgrade_to(target: Release, batch: Size = batch_pages) -> Size {
+  var store = pager.open("db", 3, :writing)
+  downgrade(edit store, target, batch)
+}
+
+// Opens the store as the release, checks it, and returns its records.
+fn seen_by(release: Release) -> Records {
+  store = pager.open("db", release, :reading)
+  audit(store)
+  records_in(store)
+}
+
+test "a downgrade splits leaves and branches, and keeps every record" {
+  page_file.create("db")
+  edit_as(
+    3,
+    (edit store) => for i in 0..1500 { tree.put(edit store, long_key(i), filler(i % 200)) },
+  )
+  before = seen_by(3)
+  packed_pages = count_by_hand(io.read("db/pages"))[2]
+
+  target = each(1, 2)
+  expect seen_by(target) fails Unreadable { .. }
+  expect downgrade_to(target, batch: each(1, 50, batch_pages)) == packed_pages
+  expect seen_by(target) == before
+
+  counts = count_by_hand(io.read("db/pages"))
+  expect counts[target - 1] == counts.sum() and counts.sum() > 2 * packed_pages
+}
+
+test "one leaf can become a tree of three levels" {
+  page_file.create("db")
+  edit_as(3, (edit store) => for i in 0..600 { tree.put(edit store, long_key(i), []) })
+  expect blockers(pager.open("db", 3, :reading), 1) == Blockers { pages: 1, overfull: 1 }
+  expect downgrade_to(1) == 1
+  expect seen_by(1) == List.filled_by(600, i => (long_key(i), List<u8>()))
+}
+
+test "pages that the target can read are left alone" {
+  page_file.create("db")
+  edit_as(1, (edit store) => for i in 0..40 { tree.put(edit store, i.zero_pad(2), filler(990)) })
+  edit_as(3, (edit store) => tree.put(edit store, "17", "short"))
+  expect downgrade_to(2) == 1
+  expect count_by_hand(io.read("db/pages")) == [10, 1, 0]
+  expect downgrade_to(2) == 0 and downgrade_to(3) == 0
+}
+
+test "records that can't fit are all named, and nothing changes" {
+  page_file.create("db")
+  edit_as(
+    3,
+    (edit store) => for size in [1000, 1001, 2000, 2001, 4000] {
+      tree.put(edit store, "{size}", filler(size - 4))
+    },
+  )
+
+  before = copy Fs.files
+  expect downgrade_to(1, batch: 1) fails Refused { misfits: misfits([1001, 2000, 2001, 4000]) }
+  expect downgrade_to(2, batch: 1) fails Refused { misfits: misfits([2001, 4000]) }
+  expect Fs.files == before
+
+  edit_as(3, (edit store) => for key in ["2001", "4000"] { tree.remove(edit store, key) })
+  _ = downgrade_to(2)
+  expect seen_by(2).size == 3
+}
+
+fn misfits(sizes: [Size]) -> List<Misfit> {
+  sizes.map(size => Misfit { key: concat(["{size}"]), size })
+}
+
+test "a downgrade doesn't start on a damaged tree" {
+  page_file.create("db")
+  edit_as(3, (edit store) => for i in 0..40 { tree.put(edit store, i.zero_pad(2), filler(990)) })
+  io.open_to_write("db/pages").write_at(11 * 4096 + 100, "?")
+  before = copy Fs.files
+  expect downgrade_to(1, batch: 1) fails seals.Damaged { .. }
+  expect Fs.files == before
+}
