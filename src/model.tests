@@ -1,0 +1,135 @@
+// Runs generated histories of edits and downgrades, by any release, beside a plain Map.
+import io
+import system { FakeDisk }
+import ./audit { audit }
+import ./helpers { count_by_hand, edit_as, long_key, records_in }
+import ./layouts { Layout, Release }
+import ./page_file
+import ./pager { Unreadable }
+import ./rollback { Refused }
+import ./tree
+
+with Fs, Disk, FileInfo, FileControl = FakeDisk.new()
+
+// The size of a record, at and around each layout's limit.
+table Weight | bytes: Size {
+  bare       | 0
+  light      | 300
+  full_1     | 1000
+  over_1     | 1001
+  full_2     | 2000
+  over_2     | 2001
+  full_3     | 4000
+}
+
+// A run of neighboring keys, so that a few steps can make a tree of several levels.
+data Run { first: u8, count: RunSize, is_long: Bool }
+type RunSize = Int where 1 <= it <= 60
+
+type Step = put(Release, Run, Weight) | remove(Release, Run) | downgrade(target: Release)
+type Steps = List<Step> where it.size <= 14
+type Model = Map<List<u8>, List<u8>>
+
+const record_limits = [1000, 2000, 4000]
+
+fn Run.keys(self) -> List<List<u8>> {
+  List.filled_by(@count, i => if @is_long {
+    long_key(Int(@first) + i)
+  } else {
+    concat(["{Int(@first) + i}"])
+  })
+}
+
+// Returns the oldest release that can read every page, going by the file's bytes.
+fn oldest_safe_release() -> Release {
+  (count_by_hand(io.read("db/pages")).find_last_where(count => count > 0) else 0) + 1
+}
+
+fn take_step(edit model: Model, step: Step, stamp: u8) {
+  match step {
+    :put(wanted, run, weight) => {
+      release = max(wanted, oldest_safe_release())
+      edit_as(
+        release,
+        (edit store) => for key in run.keys() {
+          value = List.filled(max(weight.bytes - key.size, 0), stamp)
+          if weight.bytes > record_limits[release - 1] {
+            expect tree.put(edit store, key, value) fails :too_large(_, _)
+          } else {
+            tree.put(edit store, key, value)
+            model[key] = value
+          }
+        },
+      )
+    }
+    :remove(wanted, run) => edit_as(
+      max(wanted, oldest_safe_release()),
+      (edit store) => for key in run.keys() {
+        expect tree.remove(edit store, key) == (model.swap_remove(key) is not none)
+      },
+    )
+    :downgrade(target) => check_downgrade(model, target)
+  }
+}
+
+fn check_downgrade(model: Model, target: Release) {
+  too_large =
+    model.keys().sorted().filter(key => key.size + model[key].size > record_limits[target - 1])
+  before = io.read("db/pages")
+  var store = pager.open("db", 3, :writing)
+  _ = rollback.downgrade(edit store, target, batch: 20) catch Refused(refusal) {
+    expect not too_large.is_empty() and refusal.misfits.map(misfit => misfit.key) == too_large
+    expect io.read("db/pages") == before
+    return
+  }
+
+  expect too_large.is_empty() and oldest_safe_release() <= target
+}
+
+fn check_store(model: Model) {
+  oldest = oldest_safe_release()
+  for release in 1..oldest {
+    expect pager.open("db", release, :reading) fails Unreadable { .. }
+  }
+
+  var store = pager.open("db", oldest, :reading)
+  audit(store)
+  counts = Layout.all.map(layout => Int(store.header.census.count(layout)))
+  expect counts == count_by_hand(io.read("db/pages"))
+  expect records_in(store) == model.keys().sorted().map(key => (key, model[key]))
+  for key, value in model { expect tree.get(edit store, key) == value }
+}
+
+fn check_history(steps: [Step]) {
+  page_file.create("db")
+  var model = Model()
+  for at, step in steps {
+    take_step(edit model, step, u8(at))
+    check_store(model)
+  }
+}
+
+test "a store agrees with a plain Map, and with a count of its file's pages" (steps: Steps) {
+  check_history(steps)
+}
+
+// Generated histories seldom get a large downgrade through, since one large record blocks it.
+test "a history that goes through every layout and back" {
+  low = Run { first: 0, count: 60, is_long: true }
+  high = Run { first: 60, count: 60, is_long: true }
+  short = Run { first: 0, count: 60, is_long: false }
+  check_history([
+    :put(1, low, :full_1),
+    :put(2, short, :full_2),
+    :put(3, high, :full_3),
+    :downgrade(2),
+    :put(3, high, :light),
+    :downgrade(1),
+    :downgrade(2),
+    :remove(2, short),
+    :downgrade(1),
+    :remove(3, low),
+    :downgrade(1),
+    :remove(3, high),
+  ])
+}
