@@ -1,0 +1,53 @@
+// The words that the command prints.
+import ./escapes { escape_key, escape_value }
+import ./headers { Header }
+import ./layouts { Layout, can_read, max_key_size, newest_release }
+import ./nodes { Cell }
+import ./pager { Unreadable }
+import ./tree { BadRecord }
+
+fn pages(count: Int) -> Text { count.with_noun("page", "pages") }
+
+pub fn record_line(record: Cell) -> Text {
+  "{escape_key(record.key)} {escape_value(record.value)}\n"
+}
+
+pub fn status(header: Header) -> Text {
+  census = header.census
+  var text = "records: {header.records}\n"
+  for layout in Layout.all {
+    text.add("layout {layout.number}: {pages(census.count(layout))}\n")
+  }
+
+  text.add("free: {pages(header.free_pages())}\n")
+
+  for release in 1..=newest_release {
+    text.add(
+      if census.admits(release) {
+        "release {release}: can open it\n"
+      } else {
+        "release {release}: blocked by {pages(census.unreadable_pages(release))}\n"
+      }
+    )
+  }
+
+  text
+}
+
+pub fn unreadable(refusal: Unreadable) -> Text {
+  parts = Layout.all
+    .filter(layout => not can_read(refusal.release, layout) and refusal.census.count(layout) > 0)
+    .map(layout => "{pages(refusal.census.count(layout))} in layout {layout.number}")
+  "release {refusal.release} can't open this store, which has {parts.join(" and ")}"
+}
+
+pub fn bad_record(problem: BadRecord) -> Text {
+  match problem {
+    :key_size(size) => "a key needs 1 to {max_key_size} bytes, and this one has {size}"
+    :too_large(size, layout) => "the record has {over_limit(size, layout)}"
+  }
+}
+
+fn over_limit(size: Size, layout: Layout) -> Text {
+  "{size} bytes, and layout {layout.number} takes at most {layout.max_record_size}"
+}
