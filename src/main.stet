@@ -11,6 +11,7 @@ import ./layouts { Release, newest_release }
 import ./page_file { Unfinished }
 import ./pager { OutOfPages, Pager, Unreadable }
 import ./reports
+import ./script { BadLine }
 import ./seals { Damaged }
 import ./tree { BadRecord }
 import ./walk
@@ -27,6 +28,7 @@ type Command =
   | put(key: cli.AnyText, value: cli.AnyText)  // add or replace a record
   | get(key: cli.AnyText)  // print a record's value
   | delete(key: cli.AnyText)  // remove a record, if it's there
+  | run  // make the edits on standard input: put KEY VALUE, delete KEY, commit
   | scan  // print every record, in the order of their keys
   | status  // print the count for each layout, and which releases can open the store
   | check  // read every page, and compare it with the counts
@@ -51,6 +53,7 @@ fn run(folder: Path, options: Options) -> Exit {
     :put(key, value) =>
       change(folder, release, (edit store) => tree.put(edit store, raw(key), raw(value)))
     :delete(key) => change(folder, release, (edit store) => { tree.remove(edit store, raw(key)) })
+    :run => run_script(folder, release)
     :get(key) => {
       var store = pager.open(folder, release, :reading)
       value = tree.get(edit store, raw(key)) else return complain(:answer_no, "there's no such key")
@@ -76,6 +79,22 @@ fn change<E>(folder: Path, release: Release, make_edits: fn(edit Pager) fails E)
   store.commit()
 }
 
+fn run_script(folder: Path, release: Release) {
+  // This comes before the lock, since the script may be piped from a scan of the same store.
+  text = io.read_stdin()
+
+  var store = pager.open(folder, release, :writing), commits = 0
+  script.each_edit(text, store.write_layout, step => match step {
+    :put(key, value) => tree.put(edit store, key, value)
+    :delete(key) => { tree.remove(edit store, key) }
+    :commit => {
+      store.commit()
+      commits += 1
+      io.write_stdout("committed {commits}\n")
+    }
+  })
+}
+
 fn raw(argument: cli.AnyText) -> List<u8> { system.raw_name_bytes(argument.text()) }
 
 fn complain(exit: Exit, message: Str) -> Exit {
@@ -88,6 +107,7 @@ fn main() -> u8 {
   exit = run(options.store.path(), options) catch failure {
     match failure {
       BadRecord(problem) => complain(:bad_input, reports.bad_record(problem))
+      BadLine(line) => complain(:bad_input, reports.bad_line(line))
       Unreadable(refusal) => complain(:unreadable, reports.unreadable(refusal))
       LaterLayout(later) => complain(
         :unreadable,

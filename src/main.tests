@@ -91,3 +91,12 @@ test "bad input, damage and missing files each have their exit code" with scenar
       == failure(4, "the store is damaged: page 1 has a wrong checksum")
   })
 }
+
+test "a script reports each commit, and a bad one changes nothing" with scenarios {
+  with_store(() => {
+    expect output("db run", "put a 1\nput b 2\ncommit\ndelete a\n") == "committed 1\ncommitted 2\n"
+    expect run_command("db run", input: "put c 3\ncommit\npt d 4\n")
+      == failure(2, "line 3: expected put KEY VALUE, delete KEY or commit")
+    expect output("db scan") == "b 2\n"
+  })
+}

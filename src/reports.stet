@@ -4,6 +4,7 @@ import ./headers { Header }
 import ./layouts { Layout, can_read, max_key_size, newest_release }
 import ./nodes { Cell }
 import ./pager { Unreadable }
+import ./script { BadLine }
 import ./tree { BadRecord }
 
 fn pages(count: Int) -> Text { count.with_noun("page", "pages") }
@@ -46,6 +47,17 @@ pub fn bad_record(problem: BadRecord) -> Text {
     :key_size(size) => "a key needs 1 to {max_key_size} bytes, and this one has {size}"
     :too_large(size, layout) => "the record has {over_limit(size, layout)}"
   }
+}
+
+pub fn bad_line(line: BadLine) -> Text {
+  reason: Text = match line.problem {
+    :not_an_edit => "expected put KEY VALUE, delete KEY or commit"
+    :bad_escape => `a backslash has to start \\ or \xHH`
+    :cut_short => "the script ends in the middle of this line"
+    :bad_record(problem) => bad_record(problem)
+  }
+
+  "line {line.number}: {reason}"
 }
 
 fn over_limit(size: Size, layout: Layout) -> Text {
