@@ -11,6 +11,7 @@ import ./layouts { Release, newest_release }
 import ./page_file { Unfinished }
 import ./pager { OutOfPages, Pager, Unreadable }
 import ./reports
+import ./rollback { Refused }
 import ./script { BadLine }
 import ./seals { Damaged }
 import ./tree { BadRecord }
@@ -31,6 +32,8 @@ type Command =
   | run  // make the edits on standard input: put KEY VALUE, delete KEY, commit
   | scan  // print every record, in the order of their keys
   | status  // print the count for each layout, and which releases can open the store
+  | blockers(target: Release)  // say what blocks a rollback to that release
+  | downgrade(target: Release)  // convert the pages that that release can't read
   | check  // read every page, and compare it with the counts
 
 Options is cli.Cli {
@@ -64,6 +67,12 @@ fn run(folder: Path, options: Options) -> Exit {
       io.with_stdout(add => walk.each_record(store, record => add(reports.record_line(record))))
     }
     :status => io.write_stdout(reports.status(pager.open(folder, release, :reading).header))
+    :blockers(target) => {
+      found = rollback.blockers(pager.open(folder, release, :reading), target)
+      io.write_stdout(reports.blockers(found, target))
+      if found.pages > 0 { return :answer_no }
+    }
+    :downgrade(target) => return downgrade(folder, release, target)
     :check => {
       audit(pager.open(folder, release, :reading))
       io.write_stdout("every page is sound, and the counts are exact\n")
@@ -93,6 +102,17 @@ fn run_script(folder: Path, release: Release) {
       io.write_stdout("committed {commits}\n")
     }
   })
+}
+
+fn downgrade(folder: Path, release: Release, target: Release) -> Exit {
+  var store = pager.open(folder, release, :writing)
+  converted = rollback.downgrade(edit store, target) catch Refused(refusal) {
+    io.write_stdout(reports.misfits(refusal.misfits, target))
+    return complain(:answer_no, reports.refused(refusal.misfits.size))
+  }
+
+  io.write_stdout(reports.downgraded(converted, target))
+  :done
 }
 
 fn raw(argument: cli.AnyText) -> List<u8> { system.raw_name_bytes(argument.text()) }

@@ -24,6 +24,11 @@ fn page_bytes() -> List<u8> {
   read_file_bytes("db/pages") else panic("the store was created")
 }
 
+// Returns a script that puts `count` records, whose values have `size` bytes.
+fn puts(count: Size, size: Size) -> Text {
+  List.filled_by(count, i => "put key{i.zero_pad(4)} {"v".repeat(size)}\n").join("")
+}
+
 test "records are put, read and deleted" with scenarios {
   with_store(() => {
     expect output("db put b 'two words'") == "" and output("db put 'a key' -1") == ""
@@ -54,7 +59,9 @@ test "once a newer release has written, an older one refuses every command" with
       """
 
     before = page_bytes()
-    for command in ["put c 3", "get a", "delete a", "scan", "status", "check"] {
+    for command in [
+      "put c 3", "get a", "delete a", "scan", "status", "check", "run", "blockers 1", "downgrade 1",
+    ] {
       expect run_command("-r 1 db {command}")
         == failure(3, "release 1 can't open this store, which has 1 page in layout 2")
     }
@@ -98,5 +105,31 @@ test "a script reports each commit, and a bad one changes nothing" with scenario
     expect run_command("db run", input: "put c 3\ncommit\npt d 4\n")
       == failure(2, "line 3: expected put KEY VALUE, delete KEY or commit")
     expect output("db scan") == "b 2\n"
+  })
+}
+
+test "a rollback, from what blocks it to the old release opening the store" with scenarios {
+  with_store(() => {
+    _ = output("db run", "put big\\x20photo {"v".repeat(1500)}\n{puts(400, 1)}")
+    too_large = "too large: big\\x20photo has 1509 bytes, and layout 1 takes at most 1000\n"
+    expect run_command("db blockers 1") == CommandResult {
+      exit_code: 1,
+      stdout: "3 pages to convert for release 1, and 1 of them to split\n{too_large}",
+    }
+
+    before = page_bytes()
+    expect run_command("db downgrade 1") == CommandResult {
+      ..failure(1, "the downgrade wasn't started, because 1 record can't fit"),
+      stdout: too_large,
+    }
+
+    expect page_bytes() == before
+
+    _ = output("db delete 'big photo'")
+    records = output("db scan")
+    expect output("db downgrade 1") == "converted 3 pages, and release 1 can open the store\n"
+    expect output("db blockers 1") == "nothing blocks a rollback to release 1\n"
+    expect output("-r 1 db scan") == records
+    expect output("-r 1 db downgrade 3") == "converted 0 pages, and release 3 can open the store\n"
   })
 }

@@ -1,9 +1,10 @@
 // The words that the command prints.
 import ./escapes { escape_key, escape_value }
 import ./headers { Header }
-import ./layouts { Layout, can_read, max_key_size, newest_release }
+import ./layouts { Layout, Release, can_read, max_key_size, newest_release, written_by }
 import ./nodes { Cell }
 import ./pager { Unreadable }
+import ./rollback { Blockers, Misfit }
 import ./script { BadLine }
 import ./tree { BadRecord }
 
@@ -33,6 +34,31 @@ pub fn status(header: Header) -> Text {
   }
 
   text
+}
+
+pub fn blockers(found: Blockers, target: Release) -> Text {
+  if found.pages == 0 { return "nothing blocks a rollback to release {target}\n" }
+  "{pages(found.pages)} to convert for release {target}, and {found.overfull} of them to split\n"
+    + misfits(found.misfits, target)
+}
+
+pub fn misfits(records: [Misfit], target: Release) -> Text {
+  var text = ""
+  for record in records {
+    text.add(
+      "too large: {escape_key(record.key)} has {over_limit(record.size, written_by(target))}\n"
+    )
+  }
+
+  text
+}
+
+pub fn refused(misfit_count: Size) -> Text {
+  "the downgrade wasn't started, because {misfit_count.with_noun("record", "records")} can't fit"
+}
+
+pub fn downgraded(converted: Size, target: Release) -> Text {
+  "converted {pages(converted)}, and release {target} can open the store\n"
 }
 
 pub fn unreadable(refusal: Unreadable) -> Text {
