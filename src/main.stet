@@ -1,4 +1,4 @@
-// pagestore [--release N] STORE COMMAND
+// pagestore [--release N] [--kill-at STEP] STORE COMMAND
 //
 // Reads the command line, runs one command as the chosen release, and turns failures into exit
 // codes.
@@ -6,9 +6,10 @@ import cli
 import io
 import system
 import ./audit { audit }
+import ./fuse { Fuse, StepNumber }
 import ./headers { LaterLayout }
 import ./layouts { Release, newest_release }
-import ./page_file { Unfinished }
+import ./page_file { Access, Unfinished }
 import ./pager { OutOfPages, Pager, Unreadable }
 import ./reports
 import ./rollback { Refused }
@@ -21,6 +22,7 @@ import ./walk
 data Options {
   store: cli.File,                    // the store's folder
   release: Release = newest_release,  // act as release 1, 2 or 3
+  kill_at: StepNumber?,               // die at this step of writing to the disk, counting from 1
   command: Command,
 }
 
@@ -37,7 +39,7 @@ type Command =
   | check  // read every page, and compare it with the counts
 
 Options is cli.Cli {
-  store as "STORE", release as "-r --release N", command as "COMMAND"
+  store as "STORE", release as "-r --release N", kill_at as "--kill-at STEP", command as "COMMAND"
 }
 
 table Exit   | code: u8 {
@@ -49,32 +51,35 @@ table Exit   | code: u8 {
   disk_error | 5
 }
 
-fn run(folder: Path, options: Options) -> Exit {
-  release = options.release
-  match options.command {
-    :create => page_file.create(folder)
-    :put(key, value) =>
-      change(folder, release, (edit store) => tree.put(edit store, raw(key), raw(value)))
-    :delete(key) => change(folder, release, (edit store) => { tree.remove(edit store, raw(key)) })
-    :run => run_script(folder, release)
+// Which store to open, and as whom.
+data Session { folder: Path, release: Release, fuse: Fuse }
+
+fn Session.open(self, access: Access) -> Pager { pager.open(@folder, @release, access, @fuse) }
+
+fn run(session: Session, command: Command) -> Exit {
+  match command {
+    :create => page_file.create(session.folder)
+    :put(key, value) => change(session, (edit store) => tree.put(edit store, raw(key), raw(value)))
+    :delete(key) => change(session, (edit store) => { tree.remove(edit store, raw(key)) })
+    :run => run_script(session)
     :get(key) => {
-      var store = pager.open(folder, release, :reading)
+      var store = session.open(:reading)
       value = tree.get(edit store, raw(key)) else return complain(:answer_no, "there's no such key")
       io.write_stdout(concat([value, "\n"]))
     }
     :scan => {
-      store = pager.open(folder, release, :reading)
+      store = session.open(:reading)
       io.with_stdout(add => walk.each_record(store, record => add(reports.record_line(record))))
     }
-    :status => io.write_stdout(reports.status(pager.open(folder, release, :reading).header))
+    :status => io.write_stdout(reports.status(session.open(:reading).header))
     :blockers(target) => {
-      found = rollback.blockers(pager.open(folder, release, :reading), target)
+      found = rollback.blockers(session.open(:reading), target)
       io.write_stdout(reports.blockers(found, target))
       if found.pages > 0 { return :answer_no }
     }
-    :downgrade(target) => return downgrade(folder, release, target)
+    :downgrade(target) => return downgrade(session, target)
     :check => {
-      audit(pager.open(folder, release, :reading))
+      audit(session.open(:reading))
       io.write_stdout("every page is sound, and the counts are exact\n")
     }
   }
@@ -82,17 +87,17 @@ fn run(folder: Path, options: Options) -> Exit {
   :done
 }
 
-fn change<E>(folder: Path, release: Release, make_edits: fn(edit Pager) fails E) {
-  var store = pager.open(folder, release, :writing)
+fn change<E>(session: Session, make_edits: fn(edit Pager) fails E) {
+  var store = session.open(:writing)
   make_edits(edit store)
   store.commit()
 }
 
-fn run_script(folder: Path, release: Release) {
+fn run_script(session: Session) {
   // This comes before the lock, since the script may be piped from a scan of the same store.
   text = io.read_stdin()
 
-  var store = pager.open(folder, release, :writing), commits = 0
+  var store = session.open(:writing), commits = 0
   script.each_edit(text, store.write_layout, step => match step {
     :put(key, value) => tree.put(edit store, key, value)
     :delete(key) => { tree.remove(edit store, key) }
@@ -104,8 +109,8 @@ fn run_script(folder: Path, release: Release) {
   })
 }
 
-fn downgrade(folder: Path, release: Release, target: Release) -> Exit {
-  var store = pager.open(folder, release, :writing)
+fn downgrade(session: Session, target: Release) -> Exit {
+  var store = session.open(:writing)
   converted = rollback.downgrade(edit store, target) catch Refused(refusal) {
     io.write_stdout(reports.misfits(refusal.misfits, target))
     return complain(:answer_no, reports.refused(refusal.misfits.size))
@@ -124,7 +129,13 @@ fn complain(exit: Exit, message: Str) -> Exit {
 
 fn main() -> u8 {
   options = cli.read<Options>("pagestore") catch e { return cli.report(e) }
-  exit = run(options.store.path(), options) catch failure {
+  session = Session {
+    folder: options.store.path(),
+    release: options.release,
+    fuse: Fuse(options.kill_at),
+  }
+
+  exit = run(session, options.command) catch failure {
     match failure {
       BadRecord(problem) => complain(:bad_input, reports.bad_record(problem))
       BadLine(line) => complain(:bad_input, reports.bad_line(line))

@@ -1,5 +1,8 @@
 // These tests run the real main on a simulated machine.
-import server/scenarios { CommandResult, read_file_bytes, run_command, write_file }
+import server/scenarios {
+  CommandResult, check_all_or_nothing, check_concurrent, read_file_bytes, run_command, write_file,
+}
+import ./helpers { count_by_hand }
 
 // Runs a test's commands on a machine that has an empty store in "db".
 fn with_store(scene: fn()) {
@@ -132,4 +135,96 @@ test "a rollback, from what blocks it to the old release opening the store" with
     expect output("-r 1 db scan") == records
     expect output("-r 1 db downgrade 3") == "converted 0 pages, and release 3 can open the store\n"
   })
+}
+
+// Checks that the counts are exact, that they decide who may open the store, and that they're those
+// of the file's own bytes once the journal has been applied.
+fn check_counts() {
+  _ = output("db check")
+  status = output("db status")
+  is_open_to_1 = run_command("-r 1 db check").exit_code == 0
+
+  // Any release that's let in can finish the commit.
+  _ = output("-r {if is_open_to_1 { 1 } else { 3 }} db run")
+  expect output("db status") == status and read_file_bytes("db/journal") is none
+
+  counts = count_by_hand(page_bytes())
+  for at, count in counts { expect status.contains("layout {at + 1}: {count} page") }
+  expect is_open_to_1 == (counts[1] + counts[2] == 0)
+}
+
+// The edit writes the header, two leaves and their parent.
+test "a kill at each step of an edit leaves exact counts" with scenarios {
+  with_store(() => {
+    _ = output("-r 1 db run", puts(8, 990))
+    step = each(1..=8)
+    expect run_command("--kill-at {step} db put key0000a {"v".repeat(990)}").exit_code
+      == if step < 8 { 137 } else { 0 }
+
+    check_counts()
+    expect run_command("db get key0000a").exit_code == if step == 1 { 1 } else { 0 }
+  })
+}
+
+test "a release that's refused leaves an unfinished commit alone" with scenarios {
+  with_store(() => {
+    _ = output("-r 1 db put a 1")
+    before = page_bytes()
+
+    // The journal has been saved, and the page file still has nothing but layout 1.
+    expect run_command("--kill-at 2 db put b 2").exit_code == 137
+    write_file("db/pages", before)
+    expect run_command("-r 1 db put c 3").exit_code == 3
+    expect page_bytes() == before and output("db scan") == "a 1\nb 2\n"
+  })
+}
+
+// The downgrade makes two leaves and a branch out of one leaf.
+test "a kill at each step of a downgrade, and another in its recovery, loses no record"
+    with scenarios {
+  with_store(() => {
+    _ = output("db run", puts(500, 1))
+    records = output("db scan")
+    step = each(1..=8)
+    expect run_command("--kill-at {step} db downgrade 1").exit_code
+      == if step < 8 { 137 } else { 0 }
+    expect run_command("--kill-at 3 db downgrade 1").exit_code == if step < 8 { 137 } else { 0 }
+
+    check_counts()
+    expect output("-r 1 db scan") == records
+  })
+}
+
+const state: List<Text> = ["db scan", "db status", "db check", "-r 1 db status"]
+
+table Writer | arguments: Str          | input: Str {
+  convert    | "db run"                | "put key0000a 1\nput zebra 2\n"
+  shrink     | "db run"                | "delete key0000\ndelete key0001\ndelete key0002\n"
+  downgrade  | "db downgrade 1"        | ""
+  old_put    | "-r 2 db put key0005 1" | ""
+}
+
+// The store has pages in layouts 1 and 2, and a downgrade has to split one.
+fn with_mixed_store(scene: fn()) {
+  with_store(() => {
+    _ = output("-r 1 db run", puts(8, 990))
+    _ = output(
+      "-r 2 db run",
+      "put key0003a {"v".repeat(990)}\n" + puts(300, 1).replace("key", "more"),
+    )
+    scene()
+  })
+}
+
+test "whatever fails, the state is the old one or the new one" with scenarios {
+  set_time_limit(120s)
+  writer = each(Writer.all)
+  with_mixed_store(() => check_all_or_nothing(writer.arguments, input: writer.input, reads: state))
+}
+
+test "two commands at once act as if one ran after the other" with scenarios {
+  set_time_limit(120s)
+  first = each("db put a 1", "db downgrade 1", "db scan")
+  second = each("-r 2 db put a 2", "db downgrade 1", "-r 1 db check")
+  with_mixed_store(() => check_concurrent(first, second, reads: state))
 }

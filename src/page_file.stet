@@ -5,6 +5,7 @@
 // journal, and the next writer finishes the job. The header is one of those pages, so its counts
 // always belong to the pages that are read with it.
 import io
+import ./fuse { Fuse }
 import ./headers { Header }
 import ./journals { Journal }
 import ./layouts { page_size }
@@ -13,7 +14,13 @@ import ./seals { Damaged, PageId, damaged_page }
 pub type Access = reading | writing
 
 // `header` is that of the last commit, and `unfinished` is that commit if `file` may lack it.
-pub type PageFile { folder: Path, file: io.File, pub readonly header: Header, unfinished: Journal? }
+pub type PageFile {
+  folder: Path,
+  file: io.File,
+  pub readonly header: Header,
+  unfinished: Journal?,
+  fuse: Fuse,
+}
 
 // The commit has happened, but only the journal has all of it.
 pub data Unfinished { cause: io.Error }
@@ -29,7 +36,7 @@ pub fn create(folder: Path) {
 }
 
 // Waits until no other run is writing, and for a writer, until none is reading. It changes nothing.
-pub fn open(folder: Path, access: Access) -> PageFile {
+pub fn open(folder: Path, access: Access, fuse: Fuse = Fuse(none)) -> PageFile {
   claim io.File.write_at never called, io.File.resize never called
   claim io.save_with never called, io.remove never called
 
@@ -39,7 +46,7 @@ pub fn open(folder: Path, access: Access) -> PageFile {
 
   unfinished = read_journal(folder)
   header = if unfinished is some(journal) { header_after(file, journal) } else { header_in(file) }
-  PageFile { folder, file, header, unfinished }
+  PageFile { folder, file, header, unfinished, fuse }
 }
 
 fn read_journal(folder: Path) -> Journal? {
@@ -93,7 +100,7 @@ pub fn PageFile.recover(edit self) {
 
   // If its sync failed, the blocks that it added may never be saved unless they're added anew.
   @file.resize(offset_of(journal.old_page_count()))
-  @apply(journal)
+  apply(journal, @folder, @file, edit @fuse)
   @unfinished = none
 }
 
@@ -106,31 +113,35 @@ pub fn PageFile.commit(edit self, header: Header, fill: fn(edit Journal)) {
   journal.add(headers.encode(next))
   fill(edit journal)
 
+  @fuse.step()
   io.save_with(journal_path(@folder), add => {
     add(journal.bytes)
     add(journal.checksum())
   })
 
   @header = next
-  @apply(journal) catch cause {
+  apply(journal, @folder, @file, edit @fuse) catch cause {
     @unfinished = journal
     fail Unfinished { cause }
   }
 }
 
-fn PageFile.apply(self, journal: Journal) {
+fn apply(journal: Journal, folder: Path, file: io.File, edit fuse: Fuse) {
   // The journal stays until the pages are safe without it.
   claim before io.remove(_, _) { io.File.sync returned _ }
 
   for id in journal.page_ids() {
-    @file.write_at(
-      offset_of(id),
-      journal.image(id) else panic("a journal has the pages that it lists"),
-    )
+    image = journal.image(id) else panic("a journal has the pages that it lists")
+
+    // A kill here leaves a torn page, which is the worst that a real one could do.
+    fuse.step_with(() => file.write_at(offset_of(id), image[..page_size / 2]))
+    file.write_at(offset_of(id), image)
   }
 
-  @file.sync()
+  fuse.step()
+  file.sync()
 
   // If a power cut brings the journal back, applying it again does no harm.
-  io.remove(journal_path(@folder), durable: false)
+  fuse.step()
+  io.remove(journal_path(folder), durable: false)
 }

@@ -2,6 +2,7 @@
 // pages are converted, and where the census is kept.
 import io
 import ./census { Census }
+import ./fuse { Fuse }
 import ./headers { Header }
 import ./layouts { Layout, Release, can_read, written_by }
 import ./nodes { Node }
@@ -29,7 +30,7 @@ pub data Unreadable { release: Release, census: Census }
 // The file has used up its 32-bit page numbers.
 pub data OutOfPages {}
 
-pub fn open(folder: Path, release: Release, access: Access) -> Pager {
+pub fn open(folder: Path, release: Release, access: Access, fuse: Fuse = Fuse(none)) -> Pager {
   claim if succeeds { result.release == release }
 
   // A release that's refused changes nothing, and no other release is refused.
@@ -38,7 +39,7 @@ pub fn open(folder: Path, release: Release, access: Access) -> Pager {
     any page_file.open returned file { not file.header.census.admits(release) }
   }
 
-  var file = page_file.open(folder, access)
+  var file = page_file.open(folder, access, fuse)
   header = file.header
   if not header.census.admits(release) { fail Unreadable { release, census: header.census } }
   if access is :writing { file.recover() }
