@@ -21,8 +21,8 @@ import ./walk
 // Keeps records in a tree of pages, and says when an older release can safely open them.
 data Options {
   store: cli.File,                    // the store's folder
-  release: Release = newest_release,  // act as release 1, 2 or 3
-  kill_at: StepNumber?,               // die at this step of writing to the disk, counting from 1
+  release: Release = newest_release,  // the release to act as
+  kill_at: StepNumber?,               // die at this step of writing to the disk
   command: Command,
 }
 
@@ -34,8 +34,8 @@ type Command =
   | run  // make the edits on standard input: put KEY VALUE, delete KEY, commit
   | scan  // print every record, in the order of their keys
   | status  // print the count for each layout, and which releases can open the store
-  | blockers(target: Release)  // say what blocks a rollback to that release
-  | downgrade(target: Release)  // convert the pages that that release can't read
+  | blockers(target: Release)  // say what blocks a rollback to release TARGET
+  | downgrade(target: Release)  // convert the pages that release TARGET can't read
   | check  // read every page, and compare it with the counts
 
 Options is cli.Cli {

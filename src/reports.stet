@@ -8,7 +8,10 @@ import ./rollback { Blockers, Misfit }
 import ./script { BadLine }
 import ./tree { BadRecord }
 
-fn pages(count: Int) -> Text { count.with_noun("page", "pages") }
+// Counts have no commas, so that a script can read them.
+fn pages(count: Int) -> Text {
+  if count == 1 { "1 page" } else { "{count} pages" }
+}
 
 pub fn record_line(record: Cell) -> Text {
   "{escape_key(record.key)} {escape_value(record.value)}\n"
