@@ -25,11 +25,7 @@ pub fn Census.add_page(edit self, layout: Layout) { @counts[Int(layout)] += 1 }
 // Records that one page has changed its layout. A page that isn't in the tree has none.
 pub fn Census.record_change(edit self, was: Layout?, now: Layout?) {
   claim fails == (was is some(layout) and (old self).count(layout) == 0)
-  claim if succeeds {
-    every layout: Layout {
-      @count(layout) == (old self).count(layout) - Int(was == layout) + Int(now == layout)
-    }
-  }
+  claim if succeeds { is_one_change(old self, self, was, now) }
 
   if was is some(layout) {
     if @count(layout) == 0 { fail Miscounted { layout } }
@@ -37,6 +33,12 @@ pub fn Census.record_change(edit self, was: Layout?, now: Layout?) {
   }
 
   if now is some(layout) { @add_page(layout) }
+}
+
+pub spec fn is_one_change(before: Census, after: Census, was: Layout?, now: Layout?) -> Bool {
+  every layout: Layout {
+    after.count(layout) == before.count(layout) - Int(was == layout) + Int(now == layout)
+  }
 }
 
 pub fn Census.unreadable_pages(self, release: Release) -> Int {
@@ -56,6 +58,20 @@ pub fn Census.admits(self, release: Release) -> Bool {
 // Whether the census is exact for a file whose pages have these layouts.
 spec fn is_exact(census: Census, pages: [Layout?]) -> Bool {
   every layout: Layout { census.count(layout) == pages.count(page => page == layout) }
+}
+
+// What record_change does is just what keeps the counts exact when one page is rewritten.
+pub proof fn a_change_keeps_it_exact(
+  before: Census,
+  after: Census,
+  left: [Layout?],
+  was: Layout?,
+  now: Layout?,
+  right: [Layout?],
+) {
+  require is_exact(before, left + [was] + right)
+  require is_one_change(before, after, was, now)
+  claim is_exact(after, left + [now] + right)
 }
 
 // If the counts are exact, a release is let in exactly when it can read every page.

@@ -9,7 +9,7 @@ import ./audit { audit }
 import ./fuse { Fuse, StepNumber }
 import ./headers { LaterLayout }
 import ./layouts { Release, newest_release }
-import ./page_file { Access, Unfinished }
+import ./page_file { Access, PageFile, Unfinished }
 import ./pager { OutOfPages, Pager, Unreadable }
 import ./reports
 import ./rollback { Refused }
@@ -17,6 +17,11 @@ import ./script { BadLine }
 import ./seals { Damaged }
 import ./tree { BadRecord }
 import ./walk
+
+// Every command gets its store from pager.open, which is where a release is refused, and changes
+// files only by a commit or by finishing one.
+claim never uses page_file.open except [pager.open]
+claim never uses files except [page_file.create, pager.open, PageFile.read, PageFile.commit]
 
 // Keeps records in a tree of pages, and says when an older release can safely open them.
 data Options {

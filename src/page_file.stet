@@ -108,6 +108,10 @@ pub fn PageFile.recover(edit self) {
 pub fn PageFile.commit(edit self, header: Header, fill: fn(edit Journal)) {
   require @unfinished is none
 
+  // No page is overwritten until the journal is saved, and success isn't reported before that.
+  claim before io.File.write_at(_, _, _) { io.save_with returned _ }
+  claim if succeeds { io.save_with returned _ }
+
   next = Header { ..header, commits: @header.commits + 1 }
   var journal = Journal(@header.page_count)
   journal.add(headers.encode(next))

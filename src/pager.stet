@@ -32,6 +32,9 @@ pub data OutOfPages {}
 
 pub fn open(folder: Path, release: Release, access: Access, fuse: Fuse = Fuse(none)) -> Pager {
   claim if succeeds { result.release == release }
+  claim if succeeds {
+    any page_file.open returned file { result.header == file.header }
+  }
 
   // A release that's refused changes nothing, and no other release is refused.
   claim before PageFile.recover(file) { file.header.census.admits(release) }
