@@ -85,3 +85,26 @@ test "a downgrade doesn't start on a damaged tree" {
   expect downgrade_to(1, batch: 1) fails seals.Damaged { .. }
   expect Fs.files == before
 }
+
+test "a power cut between or during batches keeps every record, and the downgrade resumes" {
+  page_file.create("db")
+  edit_as(3, (edit store) => for i in 0..60 { tree.put(edit store, long_key(i), filler(150)) })
+  before = seen_by(3)
+
+  Disk.garbles_torn_writes = true
+  cut = each(0..=50)
+  Disk.power_loss_after = cut
+  is_done = {
+    _ = downgrade_to(1, batch: 1)
+    true
+  } catch _ {
+    false
+  }
+
+  if cut == 50 { expect is_done }
+
+  Disk.restart(each(0..4))
+  expect seen_by(if is_done { 1 } else { 3 }) == before
+  _ = downgrade_to(1)
+  expect seen_by(1) == before
+}
