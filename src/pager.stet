@@ -79,12 +79,15 @@ pub fn Pager.read_page(self, id: PageId) -> Page {
 
 fn uncounted(layout: Layout) -> Damaged { damaged_page(0, "miscounts layout {layout.number}") }
 
+fn Pager.trim_cache(edit self) {
+  if @cache.size - @changed.size >= max_unchanged_cached {
+    @cache.retain((id, _) => @changed.has(id))
+  }
+}
+
 fn Pager.cached(edit self, id: PageId) -> edit Page fails Damaged | io.Error {
   if not @cache.has(id) {
-    if @cache.size - @changed.size >= max_unchanged_cached {
-      @cache.retain((cached_id, _) => @changed.has(cached_id))
-    }
-
+    @trim_cache()
     @cache[id] = @read_page(id)
   }
 
@@ -169,4 +172,5 @@ pub fn Pager.commit(edit self) {
   )
 
   @changed.clear()
+  @trim_cache()
 }

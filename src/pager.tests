@@ -67,8 +67,9 @@ test "changed pages stay cached while the others are dropped" {
   for _ in 0..max_unchanged_cached + 2 { _ = store.add_node(leaf("a")) }
   store.set_root(1)
   store.commit()
+  expect store.cache.is_empty()
 
   store.edit_node(1, (edit node) => node = leaf("b"))
-  _ = store.cache.swap_remove(2)
-  expect store.node(2) == leaf("a") and store.cache.size == 2 and store.node(1) == leaf("b")
+  for id in 2..=max_unchanged_cached + 2 { expect store.node(u32(id)) == leaf("a") }
+  expect store.cache.size == 2 and store.node(1) == leaf("b")
 }
