@@ -9,7 +9,7 @@
 // The counts have room for layouts that don't exist yet, so that today's releases will know to
 // refuse a store that uses one.
 import ./census { Census }
-import ./layouts { Layout }
+import ./layouts { Layout, page_size }
 import ./seals { Damaged, PageId, body_size, damaged_page, link_from }
 
 const magic = "PAGEROLL"
@@ -42,6 +42,8 @@ pub fn encode(header: Header) -> List<u8> {
 }
 
 pub fn decode(image: [u8]) -> Header {
+  require image.size == page_size
+
   if not image.starts_with(magic) { fail Damaged { problem: "it doesn't start with a header" } }
   body = seals.unseal(0, image)
   for number in Layout.all.size + 1..=(body_size - counts_at) / 4 {

@@ -21,6 +21,8 @@ pub fn Journal.new(old_page_count: u32) -> Journal {
 pub fn Journal.old_page_count(self) -> u32 { @bytes.load_le32(0) }
 
 pub fn Journal.add(edit self, image: [u8]) {
+  require image.size == page_size
+
   @offsets[seals.sealed_id(image)] = @bytes.size
   @bytes.extend(image)
 }

@@ -110,5 +110,7 @@ fn middle(node: Node, layout: Layout) -> Size {
 
 // Returns the shortest key that's above `below` and not above `above`, which keeps branches small.
 pub fn separator(below: [u8], above: [u8]) -> List<u8> {
+  require below.less(above)
+
   copy above[..above.common_prefix(below).size + 1]
 }

@@ -78,6 +78,8 @@ fn read_number(edit input: cursor.Cursor, width: Size) -> Size {
 }
 
 pub fn decode(id: PageId, image: [u8]) -> Page {
+  require image.size == page_size
+
   body = seals.unseal(id, image)
   if body[0] == free_tag { return :free(link_from(body.load_le32(1))) }
 
