@@ -5,6 +5,8 @@
   layout N, and reads layouts 1 to N. A record has to fit in one page, and older layouts take smaller ones.
 - Should a downgrade stop newer releases from converting pages again? Here it doesn't. Any later
   edit by a newer release blocks the rollback again, so downgrade last.
+- Does a file "contain" a page that a committed journal has replaced? Here it doesn't. After a kill
+  in a downgrade's last commit, the older release is let in, and takes those pages from the journal.
 
 ## Rules that must always hold
 1. A release never opens a store that has a page in a layout it can't read, and changes nothing
@@ -14,4 +16,21 @@
 4. If a record can't fit the older layout, the downgrade names every such record and refuses to start.
 5. A commit happens completely or not at all, and one that was reported as done survives a kill or
    a power cut.
-6. A damaged page is reported, and never read as records.
+6. A page whose bytes are damaged is reported, and never read as records.
+
+## Other rules
+- A store is its whole folder. To copy one, stop its writers, and take `journal` along if it's there.
+- Reading converts nothing, and neither does deleting a key that isn't there, which succeeds.
+- A store with no records has no tree pages, so every release opens it. Free pages have no layout.
+- Free pages are used again, but the file never shrinks. A downgrade of full pages doubles it, or
+  more if their keys share long prefixes.
+- A downgrade leaves a page alone if the target can read it, unless a child of that page splits.
+- A release that can't open a store can't print its status or downgrade it either.
+- A store that counts pages in a layout above 3 is refused by all three releases.
+- A script with a bad line, a record that's too large or no newline at its end makes no edit at all.
+  Its end commits. Blank lines, and those that start with `#`, are skipped.
+- After a file error, the commit that was under way may have happened or not. If the disk fills once
+  the journal is saved, the store can be read, but not written until there's room.
+- Any command that opens the store to write first finishes a commit that a kill left, even if it
+  then refuses its own work. `--kill-at` counts those steps too, and does nothing if its step never comes.
+- A writer waits for all other runs, and a reader waits for a writer.
