@@ -65,6 +65,12 @@ pub fn Node.size_in(self, layout: Layout) -> Int {
 
 pub fn Node.fits(self, layout: Layout) -> Bool { @size_in(layout) <= page_size }
 
+// A record that's within a layout's limit never makes a page that's too full and can't be split.
+pub proof fn a_record_within_the_limit_fits(node: Node, layout: Layout) {
+  require node.cells.size == 1, layout.holds_record(node.cells[0].key, node.cells[0].value)
+  claim node.fits(layout)
+}
+
 pub fn Node.is_sparse(self, layout: Layout) -> Bool { @size_in(layout) < page_size / 4 }
 
 // Halves the node until each piece fits the layout or is a single cell, and adds those to `pieces`.

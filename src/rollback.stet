@@ -36,12 +36,13 @@ pub fn blockers(store: Pager, target: Release) -> Blockers {
 fn miscounted() -> Damaged { damaged_page(0, "miscounts the pages that need converting") }
 
 fn misfits_in(leaf: Node, layout: Layout) -> List<Misfit> {
-  // It names every record that's over the limit, and no others.
-  claim every record in leaf.cells {
-    if record.size() > layout.max_record_size { result.any(misfit => misfit.key == record.key) }
+  // It names every record that's over the limit, and no others, once each and with its real size.
+  spec too_large =
+    leaf.cells.filter(record => record.key.size + record.value.size > layout.max_record_size)
+  claim result.size == too_large.size
+  claim every at, record in too_large {
+    result[at].key == record.key and result[at].size == record.key.size + record.value.size
   }
-
-  claim every misfit in result { misfit.size > layout.max_record_size }
 
   leaf.cells
     .filter(record => not layout.holds_record(record.key, record.value))
@@ -58,6 +59,17 @@ pub fn downgrade(edit store: Pager, target: Release, batch: Size = batch_pages) 
 
   claim before Pager.commit(_) {
     any blockers(_, release) returned found { release == target and found.misfits.is_empty() }
+  }
+
+  // A refusal names just what the search found, and comes before any change.
+  claim if fails Refused(refusal) {
+    not refusal.misfits.is_empty() and any blockers(_, release) returned found {
+      release == target and found.misfits == refusal.misfits
+    }
+  }
+
+  claim if fails Refused(_) {
+    tree.convert_route never called and Pager.commit never called
   }
 
   claim if succeeds { store.header.census.admits(target) }
