@@ -40,6 +40,11 @@ pub fn open(folder: Path, access: Access, fuse: Fuse = Fuse(none)) -> PageFile {
   claim io.File.write_at never called, io.File.resize never called
   claim io.save_with never called, io.remove never called
 
+  // Neither file is read before the lock is held, and only readers share that.
+  claim before read_journal(_) { io.File.lock returned _ }
+  claim before read_image(_, _) { io.File.lock returned _ }
+  claim before io.File.lock(_, _, is_shared) { is_shared == (access is :reading) }
+
   path = pages_path(folder)
   file = if access is :writing { io.open_to_write(path, create: false) } else { io.open(path) }
   file.lock(shared: access is :reading)
@@ -93,6 +98,14 @@ pub fn PageFile.read(self, id: PageId) -> List<u8> {
 
 // Finishes the commit that an earlier run left, if there is one. A writer has to start with this.
 pub fn PageFile.recover(edit self) {
+  claim before io.File.resize(_, _) { io.sync_parent(journal_path(old @folder)) returned _ }
+  claim before apply(journal, _, _, _) {
+    io.File.resize returned _ and identical(some(journal), old @unfinished)
+  }
+
+  claim if succeeds and old @unfinished is not none { apply returned _ }
+  claim never uses files except [io.sync_parent, io.File.resize, apply]
+
   journal = @unfinished else return
 
   // The earlier run may have been killed before the journal's name was durable.
@@ -110,7 +123,9 @@ pub fn PageFile.commit(edit self, header: Header, fill: fn(edit Journal)) {
 
   // No page is overwritten until the journal is saved, and success isn't reported before that.
   claim before io.File.write_at(_, _, _) { io.save_with returned _ }
-  claim if succeeds { io.save_with returned _ }
+  claim before io.save_with(path, durable, _) { path == journal_path(old @folder) and durable }
+  claim if succeeds { io.save_with returned _ and apply returned _ }
+  claim never uses files except [io.save_with, apply]
 
   next = Header { ..header, commits: @header.commits + 1 }
   var journal = Journal(@header.page_count)
@@ -130,11 +145,36 @@ pub fn PageFile.commit(edit self, header: Header, fill: fn(edit Journal)) {
   }
 }
 
-fn apply(journal: Journal, folder: Path, file: io.File, edit fuse: Fuse) {
-  // The journal stays until the pages are safe without it.
-  claim before io.remove(_, _) { io.File.sync returned _ }
+spec fn was_written(file: io.File, id: PageId, image: [u8]?) -> Bool {
+  any io.File.write_at(written, at, bytes) returned _ {
+    written.name == file.name and at == id * page_size and image == bytes
+  }
+}
 
-  for id in journal.page_ids() {
+fn apply(journal: Journal, folder: Path, file: io.File, edit fuse: Fuse) {
+  // The journal stays until each of its pages has been written whole and in its place, and a sync
+  // has followed the last write.
+  claim before io.remove(_, _) {
+    every id in journal.page_ids() { was_written(file, id, journal.image(id)) }
+  }
+
+  claim before io.remove(_, _) { io.File.sync returned _ and io.File.write_at never failed }
+  claim before io.File.write_at(_, _, _) { io.File.sync never called }
+  claim before io.File.sync(synced) { synced.name == file.name }
+  claim before io.remove(path, _) { path == journal_path(folder) }
+  claim if succeeds { io.remove returned _ }
+
+  // Nothing else is written, apart from the first half of a page when a kill is rehearsed.
+  claim before io.File.write_at(_, at, bytes) {
+    any id in journal.page_ids() {
+      at == id * page_size and journal.image(id) is some(image) and image.starts_with(bytes)
+    }
+  }
+
+  ids = journal.page_ids()
+  for done, id in ids {
+    invariant every earlier in ids[..done] { was_written(file, earlier, journal.image(earlier)) }
+
     image = journal.image(id) else panic("a journal has the pages that it lists")
 
     // A kill here leaves a torn page, which is the worst that a real one could do.
