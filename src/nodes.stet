@@ -10,9 +10,17 @@ pub fn Cell.size(self) -> Size { @key.size + @value.size }
 // A leaf has level 0. `payload` is kept so that a page's size can be found without a loop.
 pub type Node { pub readonly level: u8, pub readonly cells: List<Cell>, payload: Size }
   claim @payload == @cells.sum(cell => cell.size())
+  claim in_order(@cells)
 
-// The cells have to be in the order of their keys.
+// Whether the keys ascend, so that none comes twice.
+pub spec fn in_order(cells: [Cell]) -> Bool {
+  every j in 0..cells.size {
+    every i in 0..j { cells[i].key.less(cells[j].key) }
+  }
+}
+
 pub fn Node.new(level: u8, take cells: List<Cell>) -> Node {
+  proved require in_order(cells)
   claim result.level == level and result.cells == old cells
 
   payload = cells.sum(cell => cell.size())
@@ -25,16 +33,28 @@ pub fn Node.is_leaf(self) -> Bool { @level == 0 }
 
 // Returns the index of the first cell whose key isn't below `key`.
 pub fn Node.position_of(self, key: [u8]) -> Size {
+  claim result <= @cells.size
+  claim every at, cell in @cells { cell.key.less(key) == (at < result) }
+
   @cells.partition_point(cell => cell.key.less(key))
 }
 
 pub fn Node.find(self, key: [u8]) -> Size? {
+  claim (result is none) == every cell in @cells { cell.key != key }
+  claim if result is some(at) { at < @cells.size and @cells[at].key == key }
+
   at = @position_of(key)
   if at < @cells.size and @cells[at].key == key { at } else { none }
 }
 
 // Adds the cell, or replaces the one with its key. Returns true if the key is new.
 pub fn Node.put(edit self, take cell: Cell) -> ignorable Bool {
+  spec was = old @cells
+  spec place = (old self).position_of((old cell).key)
+  claim result == every other in was { other.key != cell.key }
+  claim @level == old @level
+  claim @cells == was[..place] + [cell] + was[if result { place } else { place + 1 }..]
+
   at = @position_of(cell.key)
   is_new = at == @cells.size or @cells[at].key != cell.key
   if not is_new { _ = @remove(at) }
@@ -45,6 +65,7 @@ pub fn Node.put(edit self, take cell: Cell) -> ignorable Bool {
 
 pub fn Node.remove(edit self, at: Size) -> Cell {
   require at < @cells.size
+  claim @level == old @level and @cells == (old @cells).without(at) and result == (old @cells)[at]
 
   @payload -= @cells[at].size()
   @cells.remove(at)
@@ -117,6 +138,10 @@ fn middle(node: Node, layout: Layout) -> Size {
 // Returns the shortest key that's above `below` and not above `above`, which keeps branches small.
 pub fn separator(below: [u8], above: [u8]) -> List<u8> {
   require below.less(above)
+  claim below.less(result) and not above.less(result)
 
-  copy above[..above.common_prefix(below).size + 1]
+  shared = above.common_prefix(below).size
+  proof less_past(below, above, shared)
+  proof less_past(above, above[..shared + 1], shared + 1)
+  copy above[..shared + 1]
 }
