@@ -73,8 +73,33 @@ pub fn Node.remove(edit self, at: Size) -> Cell {
 
 // Returns how many of each key's first bytes the layout stores just once.
 pub fn Node.prefix_size(self, layout: Layout) -> Size {
+  claim if not layout.shares_prefix or @cells.is_empty() { result == 0 }
+  claim every cell in @cells {
+    result <= cell.key.size and cell.key[..result] == @cells[0].key[..result]
+  }
+
   if not layout.shares_prefix or @cells.is_empty() { return 0 }
-  @cells[0].key.common_prefix(@cells[@cells.size - 1].key).size
+  size = @cells[0].key.common_prefix(@cells[@cells.size - 1].key).size
+  prove every cell in @cells {
+    size <= cell.key.size and cell.key[..size] == @cells[0].key[..size]
+  } by {
+    keys_between_share_the_prefix(@cells[0].key, cell.key, @cells[@cells.size - 1].key, size)
+  }
+
+  size
+}
+
+proof fn keys_between_share_the_prefix(first: [u8], key: [u8], last: [u8], size: Int) {
+  require not key.less(first), not last.less(key)
+  require 0 <= size <= first.size, size <= last.size, first[..size] == last[..size]
+  decreases size
+  claim size <= key.size and key[..size] == first[..size]
+
+  if size > 0 {
+    keys_between_share_the_prefix(first, key, last, size - 1)
+    less_past(key, first, size - 1)
+    less_past(last, key, size - 1)
+  }
 }
 
 // Returns the bytes of a page that the node would take, with the header and the seal.

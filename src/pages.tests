@@ -41,7 +41,8 @@ test "a leaf reads back, and takes the bytes that size_in says" (
   expect decode(9, encode(9, :tree(layout, node))) == :tree(layout, node)
 
   var body = List<u8>()
-  put_node(edit body, layout, node)
+  put_header(edit body, layout, node)
+  put_contents(edit body, layout, node)
   expect body.size + layouts.seal_size == node.size_in(layout)
 }
 
@@ -63,6 +64,15 @@ test "a page with a good seal and a bad body is refused" {
   var body = copy encode(1, sample(:packed))[..body_size]
   body[at] = byte
   expect decode(1, seals.seal(1, body)) fails Damaged { problem: "page 1 {problem}" }
+}
+
+test "a branch with no children, or a level over 255, is refused" {
+  (level, problem) =
+    each<(u16, Text)>((1, "is a branch with no children"), (256, "has an impossible level"))
+
+  expect decode(1, seals.seal(1, concat([[2], level.le_bytes()]))) fails Damaged {
+    problem: "page 1 {problem}",
+  }
 }
 
 test "no body makes the decoder panic" (layout: Layout, changes: List<(u8, u8)>) {

@@ -19,10 +19,17 @@ pub fn link_from(number: u32) -> PageId? {
   if number == 0 { none } else { number }
 }
 
+// Whether these are a whole page, whose seal has this position and the CRC of all before it.
+pub spec fn is_sealed(id: PageId, image: [u8]) -> Bool {
+  image.size == page_size
+    and image.load_le32(page_size - 8) == id
+    and image.load_le32(page_size - 4) == crc.crc32c(0, image[..page_size - 4])
+}
+
 // Pads a page's body with zeros, and seals it.
 pub fn seal(id: PageId, take body: List<u8>) -> List<u8> {
   require body.size <= body_size
-  claim result.size == page_size
+  claim result.size == page_size and result.starts_with(old body) and is_sealed(id, result)
 
   body.grow_to(body_size, 0)
   body.put_le32(id)
@@ -39,7 +46,8 @@ pub fn sealed_id(image: [u8]) -> PageId {
 // Returns the body of a page that was read from position `id`.
 pub fn unseal(id: PageId, image: [u8]) -> [u8] {
   require image.size == page_size
-  claim if succeeds { result.size == body_size }
+  claim succeeds == is_sealed(id, image)
+  claim if succeeds { result == image[..body_size] }
 
   if image.load_le32(checksum_at) != crc.crc32c(0, image[..checksum_at]) {
     fail damaged_page(id, "has a wrong checksum")
