@@ -10,7 +10,7 @@
 // refuse a store that uses one.
 import ./census { Census }
 import ./layouts { Layout, page_size }
-import ./seals { Damaged, PageId, body_size, damaged_page, link_from }
+import ./seals { Damaged, PageId, body_size, damaged_page, is_sealed, link_from }
 
 const magic = "PAGEROLL"
 const counts_at = 36
@@ -30,7 +30,30 @@ pub data LaterLayout { number: Int }
 
 pub fn Header.free_pages(self) -> Int { Int(@page_count) - 1 - @census.total() }
 
+// A header reads back with the same counts.
+pub proof fn reads_back(header: Header) {
+  require adds_up(header), header.root != 0, header.first_free != 0
+  claim if encode(header) returns image { decode(image) == header }
+}
+
+// Whether a page's body has this header's fields, and counts no page in a later layout.
+spec fn spells(body: [u8], header: Header) -> Bool {
+  body.size == body_size
+    and body.starts_with(magic)
+    and body.load_le64(8) == header.commits
+    and body.load_le64(16) == header.records
+    and body.load_le32(24) == header.page_count
+    and body.load_le32(28) == (header.root else 0)
+    and body.load_le32(32) == (header.first_free else 0)
+    and body.load_le32(36) == header.census.count(:wide)
+    and body.load_le32(40) == header.census.count(:narrow)
+    and body.load_le32(44) == header.census.count(:packed)
+    and every at in 48..body_size { body[at] == 0 }
+}
+
 pub fn encode(header: Header) -> List<u8> {
+  claim is_sealed(0, result) and spells(result[..body_size], header)
+
   var body = copy magic.bytes
   body.put_le64(u64(header.commits))
   body.put_le64(u64(header.records))
@@ -43,6 +66,16 @@ pub fn encode(header: Header) -> List<u8> {
 
 pub fn decode(image: [u8]) -> Header {
   require image.size == page_size
+  claim never panics
+  claim terminates
+
+  // The counts are those in the bytes, so a store that counts a later layout is never opened.
+  claim if succeeds { is_sealed(0, image) and spells(image[..body_size], result) }
+  claim every header: Header {
+    if is_sealed(0, image) and spells(image[..body_size], header) and adds_up(header) and header.root != 0 and header.first_free != 0 {
+      succeeds and result == header
+    }
+  }
 
   if not image.starts_with(magic) { fail Damaged { problem: "it doesn't start with a header" } }
   body = seals.unseal(0, image)

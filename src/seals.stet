@@ -30,6 +30,7 @@ pub spec fn is_sealed(id: PageId, image: [u8]) -> Bool {
 pub fn seal(id: PageId, take body: List<u8>) -> List<u8> {
   require body.size <= body_size
   claim result.size == page_size and result.starts_with(old body) and is_sealed(id, result)
+  claim every at in old body.size..body_size { result[at] == 0 }
 
   body.grow_to(body_size, 0)
   body.put_le32(id)
