@@ -72,7 +72,11 @@ pub fn decode(image: [u8]) -> Header {
   // The counts are those in the bytes, so a store that counts a later layout is never opened.
   claim if succeeds { is_sealed(0, image) and spells(image[..body_size], result) }
   claim every header: Header {
-    if is_sealed(0, image) and spells(image[..body_size], header) and adds_up(header) and header.root != 0 and header.first_free != 0 {
+    if is_sealed(0, image)
+        and spells(image[..body_size], header)
+        and adds_up(header)
+        and header.root != 0
+        and header.first_free != 0 {
       succeeds and result == header
     }
   }
