@@ -92,6 +92,18 @@ fn read_image(file: io.File, id: PageId) -> List<u8> {
 }
 
 pub fn PageFile.read(self, id: PageId) -> List<u8> {
+  claim never uses files except [files.read]
+
+  // A page in an unfinished commit comes from the journal, and any other from its place in the
+  // file.
+  claim if @unfinished is some(journal) and journal.image(id) is some(image) {
+    succeeds and result == image
+  } else if succeeds {
+    any io.File.read_exact(_, at, size) returned got {
+      at == id * page_size and size == page_size and got == result
+    }
+  }
+
   if @unfinished is some(journal) and journal.image(id) is some(image) { return copy image }
   read_image(@file, id)
 }
@@ -117,32 +129,52 @@ pub fn PageFile.recover(edit self) {
   @unfinished = none
 }
 
-// Makes the header and the pages that `fill` adds durable, all or none.
-pub fn PageFile.commit(edit self, header: Header, fill: fn(edit Journal)) {
+// Returns an empty journal, for the pages of the next commit.
+pub fn PageFile.new_journal(self) -> Journal { Journal(@header.page_count) }
+
+// Makes the header and the journal's pages durable, all or none.
+pub fn PageFile.commit(edit self, header: Header, take journal: Journal) {
   require @unfinished is none
+  proved require journal.old_page_count() == @header.page_count
 
   // No page is overwritten until the journal is saved, and success isn't reported before that.
   claim before io.File.write_at(_, _, _) { io.save_with returned _ }
   claim before io.save_with(path, durable, _) { path == journal_path(old @folder) and durable }
   claim if succeeds { io.save_with returned _ and apply returned _ }
-  claim never uses files except [io.save_with, apply]
+  claim never uses files except [save, apply]
+
+  // The counts go in the same journal as their pages, and that's the one that's applied.
+  claim before save(saved, _) {
+    every id: PageId {
+      if id == 0 {
+        saved.image(0) == headers.encode(Header { ..header, commits: old @header.commits + 1 })
+      } else {
+        saved.image(id) == (old journal).image(id)
+      }
+    }
+  }
+
+  claim before apply(applied, _, _, _) {
+    last save(saved, _) returned _ and identical(saved, applied)
+  }
 
   next = Header { ..header, commits: @header.commits + 1 }
-  var journal = Journal(@header.page_count)
   journal.add(headers.encode(next))
-  fill(edit journal)
 
   @fuse.step()
-  io.save_with(journal_path(@folder), add => {
-    add(journal.bytes)
-    add(journal.checksum())
-  })
-
+  save(journal, @folder)
   @header = next
   apply(journal, @folder, @file, edit @fuse) catch cause {
     @unfinished = journal
     fail Unfinished { cause }
   }
+}
+
+fn save(journal: Journal, folder: Path) {
+  io.save_with(journal_path(folder), add => {
+    add(journal.bytes)
+    add(journal.checksum())
+  })
 }
 
 spec fn was_written(file: io.File, id: PageId, image: [u8]?) -> Bool {

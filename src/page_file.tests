@@ -8,10 +8,9 @@ fn fill_store(count: u8) {
   var store = open("db", :writing)
   store.recover()
   header = Header { page_count: u32(count) + 1, root: 1, census: Census.of(count, 0, 0) }
-  store.commit(
-    header,
-    (edit journal) => for id in 1..=count { journal.add(seals.seal(u32(id), [count])) },
-  )
+  var journal = store.new_journal()
+  for id in 1..=count { journal.add(seals.seal(u32(id), [count])) }
+  store.commit(header, journal)
 }
 
 // Returns the number of pages in the store, and checks that they're all from one commit.

@@ -24,6 +24,7 @@ pub type Pager {
   // No release has a store open that counts a page which it can't read.
   claim @header.census.admits(@release)
   claim can_read(@release, @write_layout)
+  claim every id in @changed { @cache.has(id) }
 
 pub data Unreadable { release: Release, census: Census }
 
@@ -122,8 +123,8 @@ pub fn Pager.edit_node<T>(edit self, id: PageId, change: fn(edit Node) -> T) -> 
 // Stores a node in the page that was freed last, or else in a new one.
 pub fn Pager.add_node(edit self, take node: Node) -> PageId {
   id = @claim_page()
-  @note_change(id, none, @write_layout)
   @cache[id] = :tree(@write_layout, node)
+  @note_change(id, none, @write_layout)
   id
 }
 
@@ -154,6 +155,7 @@ pub fn Pager.remove_node(edit self, id: PageId) -> Node {
 
 fn Pager.note_change(edit self, id: PageId, was: Layout?, now: Layout?) {
   require now is none or now == @write_layout
+  proved require @cache.has(id)
 
   var census = @header.census
   census.record_change(was, now) catch miscounted { fail uncounted(miscounted.layout) }
@@ -162,15 +164,36 @@ fn Pager.note_change(edit self, id: PageId, was: Layout?, now: Layout?) {
 }
 
 pub fn Pager.commit(edit self) {
+  // The journal has the bytes of each changed page and no others, and goes with the current header.
+  claim before PageFile.commit(_, header, journal) {
+    header == old @header and every id: PageId {
+      if (old @changed).has(id) {
+        journal.image(id) is some(image) and pages.is_image_of(image, id, (old @cache)[id])
+      } else {
+        journal.image(id) is none
+      }
+    }
+  }
+
+  claim if succeeds and not (old @changed).is_empty() { PageFile.commit returned _ }
+
   if @changed.is_empty() { return }
 
-  @file.commit(
-    @header,
-    (edit journal) => for id in @changed {
-      journal.add(pages.encode(id, @cache.get(id) else panic("a changed page stays cached")))
-    },
-  )
+  var journal = @file.new_journal()
+  for id in @changed {
+    invariant journal.old_page_count() == @file.header.page_count
+    invariant every other: PageId {
+      if @changed.has(other) and not _rest.has(other) {
+        journal.image(other) is some(image) and pages.is_image_of(image, other, @cache[other])
+      } else {
+        journal.image(other) is none
+      }
+    }
 
+    journal.add(pages.encode(id, @cache.get(id) else panic("a changed page stays cached")))
+  }
+
+  @file.commit(@header, journal)
   @changed.clear()
   @trim_cache()
 }

@@ -43,6 +43,15 @@ pub fn is_writable(page: Page) -> Bool {
   }
 }
 
+// Whether these are the bytes of the page, for this position in the file.
+pub spec fn is_image_of(image: [u8], id: PageId, page: Page) -> Bool {
+  opaque
+
+  claim if result { is_sealed(id, image) }
+
+  is_writable(page) and is_sealed(id, image) and spells(image[..body_size], page)
+}
+
 // Whether a page's body starts with the bytes of this page.
 spec fn spells(body: [u8], page: Page) -> Bool {
   match page {
@@ -55,7 +64,7 @@ spec fn spells(body: [u8], page: Page) -> Bool {
 pub fn encode(id: PageId, page: Page) -> List<u8> {
   // A page that couldn't be read back is never written.
   require is_writable(page)
-  claim is_sealed(id, result) and spells(result[..body_size], page)
+  claim is_image_of(result, id, page)
 
   var body = List<u8>()
   body.reserve(page_size)
@@ -79,9 +88,7 @@ pub fn decode(id: PageId, image: [u8]) -> Page {
   claim terminates
   claim if succeeds { is_sealed(id, image) }
   claim every page: Page {
-    if is_writable(page) and is_sealed(id, image) and spells(image[..body_size], page) {
-      succeeds and result == page
-    }
+    if is_image_of(image, id, page) { succeeds and result == page }
   }
 
   body = seals.unseal(id, image)
