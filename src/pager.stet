@@ -7,7 +7,7 @@ import ./headers { Header }
 import ./layouts { Layout, Release, can_read, written_by }
 import ./nodes { Node }
 import ./page_file { Access, PageFile }
-import ./pages { Page }
+import ./pages { Page, is_image_of }
 import ./seals { Damaged, PageId, damaged_page }
 
 const max_unchanged_cached = 4096
@@ -25,6 +25,61 @@ pub type Pager {
   claim @header.census.admits(@release)
   claim can_read(@release, @write_layout)
   claim every id in @changed { @cache.has(id) }
+  claim every id, _ in @cache { id < @header.page_count }
+  // Whatever pages the file holds, counts that were exact for them stay exact through any change.
+  claim every pub method except [commit] {
+    every file: List<Page> {
+      if succeeds and was_read_from(file) and (old self).agrees_with(file) {
+        @agrees_with(file) and if (old self).counts_exactly(file) { @counts_exactly(file) }
+      }
+    }
+  }
+
+// Claims can't read the file, so they're about any list of pages, `file`, that it might hold. This
+// says that each page which has been read was the one in that list.
+pub spec fn was_read_from(file: [Page]) -> Bool {
+  every PageFile.read(_, id) returned image {
+    file.get(id) is some(page) and is_image_of(image, id, page)
+  }
+}
+
+// Whether the cached pages that haven't changed are the file's.
+pub spec fn Pager.agrees_with(self, file: [Page]) -> Bool {
+  every id, page in @cache { @changed.has(id) or file.get(id) == page }
+}
+
+// The pages that the file would hold after a commit. The header's place counts as a free page.
+pub spec fn Pager.pages_over(self, file: [Page]) -> [Page] {
+  claim result.size == @header.page_count
+
+  range_list(0, Int(@header.page_count)).map(id => page_over(file, @cache, @changed, id))
+}
+
+spec fn page_over(file: [Page], cache: Map<PageId, Page>, changed: Set<PageId>, id: Int) -> Page {
+  if u32.of(id) is some(key) and changed.has(key) and cache.get(key) is some(page) { return page }
+  file.get(id) else :free(none)
+}
+
+pub spec fn Pager.counts_exactly(self, file: [Page]) -> Bool {
+  every layout: Layout {
+    @header.census.count(layout)
+      == @pages_over(file).count(page => page is :tree(used, _) and used == layout)
+  }
+}
+
+// With exact counts, a release is admitted just when it can read every page.
+pub proof fn admits_by_the_real_pages(store: Pager, file: List<Page>, release: Release) {
+  require store.counts_exactly(file)
+  claim store.header.census.admits(release) == every page in store.pages_over(file) {
+    if page is :tree(layout, _) { can_read(release, layout) }
+  }
+
+  census.admits_exactly_the_safe_releases(
+    store.header.census,
+    store.pages_over(file).map(page => page.layout()),
+    release,
+  )
+}
 
 pub data Unreadable { release: Release, census: Census }
 
@@ -35,6 +90,12 @@ pub fn open(folder: Path, release: Release, access: Access, fuse: Fuse = Fuse(no
   claim if succeeds { result.release == release }
   claim if succeeds {
     any page_file.open returned file { result.header == file.header }
+  }
+
+  claim every file: List<Page> {
+    if succeeds and file.size == result.header.page_count {
+      result.agrees_with(file) and result.pages_over(file) == file
+    }
   }
 
   // A release that's refused changes nothing, and no other release is refused.
@@ -68,6 +129,11 @@ pub fn Pager.count_records(edit self, change: Int) {
 
 // Reads a page without caching it, for a pass over many.
 pub fn Pager.read_page(self, id: PageId) -> Page {
+  claim if succeeds { id < @header.page_count }
+  claim every file: List<Page> {
+    if succeeds and was_read_from(file) and @agrees_with(file) { result == @pages_over(file)[id] }
+  }
+
   if @cache.get(id) is some(page) { return page }
   if id == 0 or id >= @header.page_count {
     fail damaged_page(id, "is linked to, but doesn't exist")
@@ -81,23 +147,47 @@ pub fn Pager.read_page(self, id: PageId) -> Page {
 fn uncounted(layout: Layout) -> Damaged { damaged_page(0, "miscounts layout {layout.number}") }
 
 fn Pager.trim_cache(edit self) {
+  claim identical(self, Pager { ..old self, cache: @cache })
+  claim every id, page in @cache { (old @cache).get(id) == page }
+  claim every id in @changed { @cache.get(id) == (old @cache).get(id) }
+
   if @cache.size - @changed.size >= max_unchanged_cached {
     @cache.retain((id, _) => @changed.has(id))
   }
 }
 
-fn Pager.cached(edit self, id: PageId) -> edit Page fails Damaged | io.Error {
+fn Pager.load(edit self, id: PageId) {
+  claim identical(self, Pager { ..old self, cache: @cache })
+  claim if succeeds { @cache.has(id) }
+  claim every file: List<Page> {
+    if succeeds and was_read_from(file) and (old self).agrees_with(file) {
+      @agrees_with(file)
+        and @pages_over(file) == (old self).pages_over(file)
+        and @pages_over(file)[id] == @cache[id]
+    }
+  }
+
   if not @cache.has(id) {
     @trim_cache()
     @cache[id] = @read_page(id)
   }
+}
 
+fn Pager.cached(edit self, id: PageId) -> edit Page fails Damaged | io.Error {
+  @load(id)
   @cache.get(id) else panic("the page has just been cached")
 }
 
 pub fn free_in_tree(id: PageId) -> Damaged { damaged_page(id, "is free, but is in the tree") }
 
 pub fn Pager.with_node<T: Owned, E>(edit self, id: PageId, look: fn(Node) -> T fails E) -> T {
+  claim identical(self, Pager { ..old self, cache: @cache })
+  claim every file: List<Page> {
+    if succeeds and was_read_from(file) and (old self).agrees_with(file) {
+      @pages_over(file) == (old self).pages_over(file)
+    }
+  }
+
   :tree(_, node) = @cached(id) else fail free_in_tree(id)
   look(node)
 }
@@ -108,6 +198,15 @@ pub fn Pager.layout_of(edit self, id: PageId) -> Layout {
 
 // Converts a page to the layout that's being written. It may not fit in that until it's split.
 pub fn Pager.convert(edit self, id: PageId) {
+  claim if succeeds { @changed.has(id) }
+  claim every file: List<Page> {
+    if succeeds and was_read_from(file) and (old self).agrees_with(file) {
+      (old self).pages_over(file).get(id) is some(:tree(_, node))
+        and @pages_over(file)
+          == (old self).pages_over(file).with_item_at(id, :tree(@write_layout, node))
+    }
+  }
+
   was = @layout_of(id)
   now = @write_layout
   @note_change(id, was, now)
@@ -116,12 +215,30 @@ pub fn Pager.convert(edit self, id: PageId) {
 
 pub fn Pager.edit_node<T>(edit self, id: PageId, change: fn(edit Node) -> T) -> T {
   @convert(id)
-  :tree(_, node) = edit @cached(id) else panic("a page that was converted is in the tree")
-  change(edit node)
+  spec converted = self
+  some(:tree(_, node)) = edit @cache.get(id) else panic("a page that was converted is in the tree")
+  outcome = change(edit node)
+  prove every file: List<Page> {
+    @pages_over(file) == converted.pages_over(file).with_item_at(id, @cache[id])
+  }
+
+  outcome
 }
 
 // Stores a node in the page that was freed last, or else in a new one.
 pub fn Pager.add_node(edit self, take node: Node) -> PageId {
+  claim every file: List<Page> {
+    if succeeds and was_read_from(file) and (old self).agrees_with(file) {
+      before = (old self).pages_over(file)
+      if result == before.size {
+        @pages_over(file) == before + [:tree(@write_layout, old node)]
+      } else {
+        before.get(result) is some(:free(_))
+          and @pages_over(file) == before.with_item_at(result, :tree(@write_layout, old node))
+      }
+    }
+  }
+
   id = @claim_page()
   @cache[id] = :tree(@write_layout, node)
   @note_change(id, none, @write_layout)
@@ -146,6 +263,15 @@ fn Pager.claim_page(edit self) -> PageId {
 
 // Frees a page, and returns the node that it held.
 pub fn Pager.remove_node(edit self, id: PageId) -> Node {
+  claim every file: List<Page> {
+    if succeeds and was_read_from(file) and (old self).agrees_with(file) {
+      (old self).pages_over(file).get(id) is some(:tree(_, node))
+        and node == result
+        and @pages_over(file)
+          == (old self).pages_over(file).with_item_at(id, :free(old @header.first_free))
+    }
+  }
+
   was = @layout_of(id)
   @note_change(id, was, none)
   some(:tree(_, node)) = @cache.put(id, :free(@header.first_free)) else panic("the page is cached")
@@ -176,6 +302,15 @@ pub fn Pager.commit(edit self) {
   }
 
   claim if succeeds and not (old @changed).is_empty() { PageFile.commit returned _ }
+
+  // The store then has the same pages and counts, over a file that holds those pages.
+  claim identical(@header, old @header)
+  claim every file: List<Page> {
+    if succeeds and (old self).agrees_with(file) {
+      saved = (old self).pages_over(file)
+      @agrees_with(saved) and @pages_over(saved) == saved
+    }
+  }
 
   if @changed.is_empty() { return }
 
