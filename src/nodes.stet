@@ -127,6 +127,10 @@ pub fn split(take node: Node, layout: Layout, edit pieces: List<Node>) {
     pieces.all(piece => is_finished(piece, layout))
   }
 
+  claim if (old pieces).all(piece => piece.level == (old node).level) {
+    pieces.all(piece => piece.level == (old node).level)
+  }
+
   if is_finished(node, layout) {
     pieces.push(node)
     return
@@ -140,9 +144,9 @@ pub fn split(take node: Node, layout: Layout, edit pieces: List<Node>) {
   split(Node(level, right), layout, edit pieces)
 }
 
-spec fn all_cells(nodes: [Node]) -> [Cell] { nodes.flat_map(node => node.cells) }
+pub spec fn all_cells(nodes: [Node]) -> [Cell] { nodes.flat_map(node => node.cells) }
 
-fn is_finished(node: Node, layout: Layout) -> Bool { node.cells.size <= 1 or node.fits(layout) }
+pub fn is_finished(node: Node, layout: Layout) -> Bool { node.cells.size <= 1 or node.fits(layout) }
 
 // Returns where to cut so that the two sides have about as many bytes, and neither is empty.
 fn middle(node: Node, layout: Layout) -> Size {

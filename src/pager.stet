@@ -55,6 +55,11 @@ pub spec fn Pager.pages_over(self, file: [Page]) -> [Page] {
   range_list(0, Int(@header.page_count)).map(id => page_over(file, @cache, @changed, id))
 }
 
+// The node in a page that has just been read.
+pub spec fn Pager.cached_node(self, id: PageId) -> Node {
+  if @cache.get(id) is some(:tree(_, node)) { node } else { Node(0, []) }
+}
+
 spec fn page_over(file: [Page], cache: Map<PageId, Page>, changed: Set<PageId>, id: Int) -> Page {
   if u32.of(id) is some(key) and changed.has(key) and cache.get(key) is some(page) { return page }
   file.get(id) else :free(none)

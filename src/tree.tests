@@ -71,6 +71,21 @@ test "a branch that links to itself is damage" {
   expect records_in(store) fails Damaged { .. }
 }
 
+test "a split that would overwrite another child's link is damage" {
+  // The left leaf has keys that belong in the right one, and splits at the right one's key.
+  var store = new_store(1)
+  left = ["a", "b", "m1", "m2"].map(key => Cell { key: copy key.bytes, value: filler(990) })
+  links = [
+    child_cell([], store.add_node(Node(0, left))),
+    child_cell(['m'], store.add_node(Node(0, [Cell { key: ['z'], value: [] }]))),
+  ]
+
+  store.set_root(store.add_node(Node(1, links)))
+  expect put(edit store, "c", filler(990)) fails Damaged {
+    problem: "page 1 doesn't belong where its parent has it",
+  }
+}
+
 test "removing every record leaves no page, and the pages are used again" {
   var store = new_store(each(1..=3))
   stride = each(1, 299, 7)
