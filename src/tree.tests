@@ -3,6 +3,7 @@ import system { FakeDisk }
 import ./audit { audit }
 import ./helpers { count_by_hand, edit_as, filler, long_key, new_store, records_in }
 import ./page_file
+import ./seals { Damaged }
 
 with Fs, Disk, FileInfo, FileControl = FakeDisk.new()
 

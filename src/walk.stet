@@ -1,10 +1,10 @@
 // Visits the whole tree in the order of its keys, and checks its shape on the way.
+import ./children { misplaced }
 import ./layouts { Layout }
 import ./nodes { Cell, Node }
 import ./pager { Pager }
 import ./pages { child_of }
 import ./seals { PageId }
-import ./tree
 
 pub fn each_page<E>(store: Pager, visit: fn(PageId, Layout, Node) fails E) {
   root = store.header.root else return
@@ -40,7 +40,7 @@ fn visit_subtree<E>(
   visit: fn(PageId, Layout, Node) fails E,
 ) {
   :tree(layout, node) = store.read_page(id) else fail pager.free_in_tree(id)
-  if not belongs(node, place) { fail tree.misplaced(id) }
+  if not belongs(node, place) { fail misplaced(id) }
   visit(id, layout, node)
   if node.is_leaf() { return }
 
