@@ -61,6 +61,16 @@ pub fn downgrade(edit store: Pager, target: Release, batch: Size = batch_pages) 
     any blockers(_, release) returned found { release == target and found.misfits.is_empty() }
   }
 
+  // Pages are changed only by convert_route, which loses nothing.
+  claim never uses Pager.add_node except [tree.convert_route]
+  claim never uses Pager.edit_node except [tree.convert_route]
+  claim never uses Pager.remove_node except [tree.convert_route]
+  claim never uses Pager.set_root except [tree.convert_route]
+  claim never uses Pager.count_records
+
+  // A step that failed halfway is never committed.
+  claim before Pager.commit(_) { tree.convert_route never failed }
+
   // A refusal names just what the search found, and comes before any change.
   claim if fails Refused(refusal) {
     not refusal.misfits.is_empty() and any blockers(_, release) returned found {

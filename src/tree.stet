@@ -8,6 +8,7 @@ import ./nodes { Cell, Node }
 import ./pager { Pager }
 import ./pages { child_cell, child_of }
 import ./seals { PageId }
+import ./tallies { loses_nothing }
 
 pub type BadRecord = key_size(Size) | too_large(size: Size, layout: Layout)
 
@@ -17,6 +18,10 @@ data Step { page: PageId, index: Size, is_last_child: Bool }
 // `steps` starts at the root.
 data Route { steps: List<Step>, leaf: PageId }
 
+spec fn Route.top(self) -> PageId {
+  if @steps.first() is some(step) { step.page } else { @leaf }
+}
+
 pub fn check_record(key: [u8], value: [u8], layout: Layout) {
   if not (1 <= key.size <= max_key_size) { fail BadRecord.key_size(key.size) }
   if not layout.holds_record(key, value) { fail BadRecord.too_large(key.size + value.size, layout) }
@@ -24,9 +29,16 @@ pub fn check_record(key: [u8], value: [u8], layout: Layout) {
 
 // Returns the way to the leaf that the key belongs in, or none if the tree is empty.
 fn route_to(edit store: Pager, key: [u8]) -> Route? {
+  claim store.header.root == old store.header.root
+  claim if succeeds and result is some(route) { store.header.root == route.top() }
+  claim if succeeds { loses_nothing(old store, store) }
+
   var page = try store.header.root, steps = List<Step>()
   var level = store.with_node(page, node => node.level)
   loop {
+    invariant store.header.root == old store.header.root and loses_nothing(old store, store)
+    invariant store.header.root == if steps.first() is some(step) { step.page } else { page }
+
     child = store.with_node(page, node => {
       if node.level != level { fail misplaced(page) }
       if node.is_leaf() { return none }
@@ -79,24 +91,42 @@ pub fn remove(edit store: Pager, key: [u8]) -> ignorable Bool {
 // Converts the pages on the way to the key that the target can't read, and splits any that no
 // longer fit. Returns the lowest key of the leaf after this one, or none if it's the last.
 pub fn convert_route(edit store: Pager, key: [u8], target: Release) -> List<u8>? {
+  claim if succeeds { loses_nothing(old store, store) }
+
   route = try route_to(edit store, key)
   next_key = route.steps
     .last_where(step => not step.is_last_child)
     .map(step => store.with_node(step.page, node => copy node.cells[step.index + 1].key))
 
   for page in route.steps.map(step => step.page) + [route.leaf] {
-    if not can_read(target, store.layout_of(page)) { store.convert(page) }
+    invariant store.header.root == route.top() and loses_nothing(old store, store)
+
+    convert_if_unreadable(edit store, page, target)
   }
 
   settle(edit store, route, :grew)
   next_key
 }
 
+fn convert_if_unreadable(edit store: Pager, page: PageId, target: Release) {
+  claim if succeeds {
+    store.header.root == old store.header.root and loses_nothing(old store, store)
+  }
+
+  if not can_read(target, store.layout_of(page)) { store.convert(page) }
+}
+
 // Works up from the leaf, and splits each page of the route that no longer fits. After a removal,
 // it also joins each one that's mostly empty with a neighbor.
 fn settle(edit store: Pager, route: Route, cause: Cause) {
+  proved require store.header.root == route.top()
+  claim if succeeds { loses_nothing(old store, store) }
+
   var page = route.leaf
-  for step in reverse route.steps {
+  for at, step in reverse route.steps {
+    invariant store.header.root == route.top() and loses_nothing(old store, store)
+    invariant page == if at < route.steps.size { route.steps[at].page } else { route.leaf }
+
     if is_overfull(edit store, page) {
       rebuild(edit store, step.page, step.index, 1, cause)
     } else if cause is :shrank and is_sparse(edit store, page) {
@@ -110,11 +140,24 @@ fn settle(edit store: Pager, route: Route, cause: Cause) {
   }
 
   while is_overfull(edit store, page) {
-    level = store.with_node(page, node => node.level)
-    page = store.add_node(Node(level + 1, [child_cell([], page)]))
-    store.set_root(page)
+    invariant store.header.root == page and loses_nothing(old store, store)
+
+    page = add_root(edit store, page)
     rebuild(edit store, page, 0, 1, cause)
   }
+}
+
+// Puts a branch above the root, and returns its page.
+fn add_root(edit store: Pager, root: PageId) -> PageId {
+  proved require store.header.root == root
+  claim if succeeds {
+    store.header.root == result and loses_nothing(old store, store)
+  }
+
+  level = store.with_node(root, node => node.level)
+  page = store.add_node(Node(level + 1, [child_cell([], root)]))
+  store.set_root(page)
+  page
 }
 
 // Drops the root while it's a branch with one child, or a leaf with no records.
@@ -129,11 +172,19 @@ fn shorten(edit store: Pager) {
 }
 
 fn is_sparse(edit store: Pager, page: PageId) -> Bool {
+  claim if succeeds {
+    store.header.root == old store.header.root and loses_nothing(old store, store)
+  }
+
   layout = store.layout_of(page)
   store.with_node(page, node => node.is_sparse(layout))
 }
 
 fn is_overfull(edit store: Pager, page: PageId) -> Bool {
+  claim if succeeds {
+    store.header.root == old store.header.root and loses_nothing(old store, store)
+  }
+
   layout = store.layout_of(page)
   store.with_node(page, node => not node.fits(layout))
 }
