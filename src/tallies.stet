@@ -49,6 +49,27 @@ pub spec fn loses_nothing(before: Pager, after: Pager) -> Bool {
   }
 }
 
+pub spec fn has_key(item: Item, key: [u8]) -> Bool { item is :record(record) and record.key == key }
+
+pub spec fn has_same_tallies_but_for(key: [u8], before: Pager, after: Pager, file: [Page]) -> Bool {
+  after.agrees_with(file) and every item: Item {
+    has_key(item, key) or tally_of(after, file, item) == tally_of(before, file, item)
+  }
+}
+
+// Like `loses_nothing`, apart from the records that have this key.
+pub spec fn changes_only(key: [u8], before: Pager, after: Pager) -> Bool {
+  every file: List<Page> {
+    if was_read_from(file) and before.agrees_with(file) {
+      has_same_tallies_but_for(key, before, after, file)
+    }
+  }
+}
+
+pub spec fn is_leaf_page(store: Pager, file: [Page], id: PageId) -> Bool {
+  store.pages_over(file).get(id) is some(:tree(_, node)) and node.level == 0
+}
+
 // Whether the branches above this level are as they were.
 pub spec fn keeps_levels_above(level: u8, before: [Page], after: [Page]) -> Bool {
   every id, page in before {

@@ -5,10 +5,13 @@
 import ./children { Cause, misplaced, rebuild }
 import ./layouts { Layout, Release, can_read, max_key_size }
 import ./nodes { Cell, Node }
-import ./pager { Pager }
-import ./pages { child_cell, child_of }
+import ./pager { Pager, was_read_from }
+import ./pages { Page, child_cell, child_of }
 import ./seals { PageId }
-import ./tallies { loses_nothing }
+import ./tallies {
+  Item, changes_only, has_key, has_same_tallies_but_for, in_cells, is_item, is_leaf_page,
+  loses_nothing,
+}
 
 pub type BadRecord = key_size(Size) | too_large(size: Size, layout: Layout)
 
@@ -32,6 +35,15 @@ fn route_to(edit store: Pager, key: [u8]) -> Route? {
   claim store.header.root == old store.header.root
   claim if succeeds and result is some(route) { store.header.root == route.top() }
   claim if succeeds { loses_nothing(old store, store) }
+
+  claim every file: List<Page> {
+    if succeeds
+        and result is some(route)
+        and was_read_from(file)
+        and (old store).agrees_with(file) {
+      is_leaf_page(store, file, route.leaf)
+    }
+  }
 
   var page = try store.header.root, steps = List<Step>()
   var level = store.with_node(page, node => node.level)
@@ -60,31 +72,86 @@ pub fn get(edit store: Pager, key: [u8]) -> List<u8>? {
 }
 
 pub fn put(edit store: Pager, key: [u8], value: [u8]) {
+  claim if succeeds { changes_only(key, old store, store) }
+
   layout = store.write_layout
   check_record(key, value, layout)
   if store.header.root is none { store.set_root(store.add_node(Node(0, []))) }
+  prove loses_nothing(old store, store)
 
   route = route_to(edit store, key) else panic("the tree has a root")
-  (is_new, is_last, fits) = store.edit_node(route.leaf, (edit leaf) => {
-    is_added = leaf.put(Cell { key, value })
-    (is_added, leaf.cells[leaf.cells.size - 1].key == key, leaf.fits(layout))
-  })
-
+  prove loses_nothing(old store, store)
+  (is_new, is_last, fits) = put_in_leaf(edit store, route.leaf, key, value)
+  prove changes_only(key, old store, store)
   if is_new { store.count_records(1) }
+  prove changes_only(key, old store, store)
   if fits { return }
 
   is_append = is_new and is_last and route.steps.all(step => step.is_last_child)
   settle(edit store, route, if is_append { :appended } else { :grew })
 }
 
+// Returns whether the key is new, whether it's the leaf's last, and whether the leaf still fits.
+fn put_in_leaf(edit store: Pager, page: PageId, key: [u8], value: [u8]) -> (Bool, Bool, Bool) {
+  claim store.header.root == old store.header.root
+  claim every file: List<Page> {
+    if succeeds
+        and was_read_from(file)
+        and (old store).agrees_with(file)
+        and is_leaf_page(old store, file, page) {
+      has_same_tallies_but_for(key, old store, store, file)
+    }
+  }
+
+  layout = store.write_layout
+  store.edit_node(page, (edit leaf) => {
+    spec before = leaf
+    is_added = leaf.put(Cell { key, value })
+    prove every item: Item {
+      if before.level == 0 and not has_key(item, key) {
+        in_cells(leaf.cells, 0, item) == in_cells(before.cells, 0, item)
+      }
+    }
+
+    (is_added, leaf.cells[leaf.cells.size - 1].key == key, leaf.fits(layout))
+  })
+}
+
 // Returns false, and writes nothing, if there's no such record.
 pub fn remove(edit store: Pager, key: [u8]) -> ignorable Bool {
+  claim if succeeds { changes_only(key, old store, store) }
+
   route = route_to(edit store, key) else return false
-  at = store.with_node(route.leaf, leaf => leaf.find(key)) else return false
-  _ = store.edit_node(route.leaf, (edit leaf) => leaf.remove(at))
+  if not remove_from_leaf(edit store, route.leaf, key) { return false }
+  prove changes_only(key, old store, store)
   store.count_records(-1)
+  prove changes_only(key, old store, store)
   settle(edit store, route, :shrank)
   shorten(edit store)
+  true
+}
+
+fn remove_from_leaf(edit store: Pager, page: PageId, key: [u8]) -> Bool {
+  claim store.header.root == old store.header.root
+  claim every file: List<Page> {
+    if succeeds
+        and was_read_from(file)
+        and (old store).agrees_with(file)
+        and is_leaf_page(old store, file, page) {
+      has_same_tallies_but_for(key, old store, store, file)
+    }
+  }
+
+  at = store.with_node(page, leaf => leaf.find(key)) else return false
+  spec leaf_before = store.cached_node(page)
+  prove at < leaf_before.cells.size and leaf_before.cells[at].key == key
+  prove every item: Item {
+    if not has_key(item, key) {
+      in_cells(leaf_before.cells.without(at), 0, item) == in_cells(leaf_before.cells, 0, item)
+    }
+  }
+
+  _ = store.edit_node(page, (edit leaf) => leaf.remove(at))
   true
 }
 
@@ -160,15 +227,34 @@ fn add_root(edit store: Pager, root: PageId) -> PageId {
   page
 }
 
-// Drops the root while it's a branch with one child, or a leaf with no records.
 fn shorten(edit store: Pager) {
-  while store.header.root is some(root) {
-    is_needed = store.with_node(root, node => node.cells.size >= if node.is_leaf() { 1 } else { 2 })
-    if is_needed { return }
+  claim if succeeds { loses_nothing(old store, store) }
 
-    dropped = store.remove_node(root)
-    store.set_root(dropped.cells.first().map(link => child_of(link)))
+  while store.header.root is some(root) {
+    invariant loses_nothing(old store, store)
+
+    if not drop_if_needless(edit store, root) { return }
   }
+}
+
+// Drops the root, and returns true, if it's a branch with one child or a leaf with no records.
+fn drop_if_needless(edit store: Pager, root: PageId) -> Bool {
+  proved require store.header.root == root
+  claim if succeeds { loses_nothing(old store, store) }
+
+  is_needed = store.with_node(root, node => node.cells.size >= if node.is_leaf() { 1 } else { 2 })
+  if is_needed { return false }
+
+  spec seen = store.cached_node(root)
+  prove seen.cells.size == 0 or (seen.cells.size == 1 and seen.level > 0)
+  dropped = store.remove_node(root)
+  store.set_root(dropped.cells.first().map(link => child_of(link)))
+  prove every item: Item {
+    in_cells(seen.cells, seen.level, item)
+      == Int(seen.cells.size == 1 and is_item(seen.cells[0], seen.level, item))
+  }
+
+  true
 }
 
 fn is_sparse(edit store: Pager, page: PageId) -> Bool {
