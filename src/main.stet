@@ -23,6 +23,9 @@ import ./walk
 claim never uses page_file.open except [pager.open]
 claim never uses files except [page_file.create, pager.open, PageFile.read, PageFile.commit]
 
+// An edit that failed halfway is never committed.
+claim before Pager.commit(_) { tree.put never failed and tree.remove never failed }
+
 // Keeps records in a tree of pages, and says when an older release can safely open them.
 data Options {
   store: cli.File,                    // the store's folder
@@ -93,12 +96,19 @@ fn run(session: Session, command: Command) -> Exit {
 }
 
 fn change<E>(session: Session, make_edits: fn(edit Pager) fails E) {
+  claim if succeeds { Pager.commit returned _ }
+
   var store = session.open(:writing)
   make_edits(edit store)
   store.commit()
 }
 
 fn run_script(session: Session) {
+  // No commit is reported before it has been made.
+  claim before io.write_stdout(_) {
+    Pager.commit never failed and io.write_stdout.calls.size < Pager.commit.calls.size
+  }
+
   // This comes before the lock, since the script may be piped from a scan of the same store.
   text = io.read_stdin()
 

@@ -310,6 +310,7 @@ pub fn Pager.commit(edit self) {
 
   // The store then has the same pages and counts, over a file that holds those pages.
   claim identical(@header, old @header)
+  claim if succeeds { @changed_pages() == 0 }
   claim every file: List<Page> {
     if succeeds and (old self).agrees_with(file) {
       saved = (old self).pages_over(file)

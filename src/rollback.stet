@@ -84,6 +84,9 @@ pub fn downgrade(edit store: Pager, target: Release, batch: Size = batch_pages) 
 
   claim if succeeds { store.header.census.admits(target) }
 
+  // Success isn't reported with a conversion still uncommitted.
+  claim if succeeds and tree.convert_route called { store.changed_pages() == 0 }
+
   if store.header.census.admits(target) { return 0 }
   found = blockers(store, target)
   if not found.misfits.is_empty() { fail Refused { misfits: found.misfits } }
