@@ -100,6 +100,13 @@ pub fn decode(image: [u8]) -> Header {
   header
 }
 
+// Returns how many commits a header has seen, whichever layouts it counts.
+pub fn commits_in(image: [u8]) -> Size {
+  require image.size == page_size
+
+  Size.of(seals.unseal(0, image).load_le64(8)) else fail impossible()
+}
+
 fn count_in(body: [u8], layout_number: Int) -> Size {
   Int(body.load_le32(counts_at + 4 * (layout_number - 1)))
 }

@@ -75,8 +75,10 @@ fn header_after(file: io.File, journal: Journal) -> Header {
 
   // The file's own header may be torn. If it isn't, it shows whether someone has restored just one
   // of the two files from a backup.
-  stored = headers.decode(read_image(file, 0)) catch Damaged(_) { return header }
-  if stored != header and stored.commits + 1 != header.commits { fail foreign_journal() }
+  // That header may count a later layout, whose last pages the journal replaces.
+  stored = read_image(file, 0) catch Damaged(_) { return header }
+  commits = headers.commits_in(stored) catch Damaged(_) { return header }
+  if journal.image(0) != stored[..] and commits + 1 != header.commits { fail foreign_journal() }
   header
 }
 

@@ -3,6 +3,8 @@ import ./census { Census }
 
 with Fs, Disk, FileInfo, FileControl = FakeDisk.new()
 
+const foreign = "the journal doesn't belong to the page file"
+
 // Commits a store of `count` pages, which all hold that number.
 fn fill_store(count: u8) {
   var store = open("db", :writing)
@@ -83,6 +85,49 @@ test "a journal isn't applied to a page file from a backup" {
 
   io.remove("db/pages")
   expect create("db") fails io.Error { reason: :exists, .. }
+}
+
+// Saves a journal by hand, which has the header and a page for each id.
+fn plant_journal(old_page_count: u32, header: Header?, ids: [PageId]) {
+  var journal = Journal(old_page_count)
+  if header is some(next) { journal.add(headers.encode(next)) }
+  for id in ids { journal.add(seals.seal(id, [1])) }
+  save(journal, "db")
+}
+
+fn one_page(commits: Size) -> Header {
+  Header { commits, page_count: 2, root: 1, census: Census.of(1, 0, 0) }
+}
+
+test "a kill in a later release's last step of a downgrade doesn't lock this one out" {
+  // The page file still counts a page in layout 4, which the journal replaces.
+  var body = copy headers.encode(Header { ..one_page(7), census: Census.new() })[..seals.body_size]
+  body[48] = 1
+  create("db")
+  io.save("db/pages", seals.seal(0, body) + seals.seal(1, [4]))
+  expect open("db", :reading) fails headers.LaterLayout { number: 4 }
+
+  plant_journal(2, one_page(9), [1])
+  expect open("db", :reading) fails Damaged { problem: foreign }
+
+  plant_journal(2, one_page(8), [1])
+  expect stored_count() == 1
+}
+
+test "a journal that can't be this file's next commit is refused, and nothing changes" {
+  create("db")
+  fill_store(1)
+  match each(0..5) {
+    0 => plant_journal(2, none, [1])
+    1 => plant_journal(3, one_page(2), [1])
+    2 => plant_journal(2, one_page(2), [1, 2])
+    3 => plant_journal(2, one_page(3), [1])
+    else => plant_journal(2, Header { ..one_page(1), records: 5 }, [1])
+  }
+
+  before = copy Fs.files
+  expect open("db", :writing) fails Damaged { problem: foreign }
+  expect Fs.files == before
 }
 
 test "a page file of the wrong size is refused" {
