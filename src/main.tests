@@ -179,6 +179,15 @@ test "a release that's refused leaves an unfinished commit alone" with scenarios
   })
 }
 
+test "a command that only reads leaves an unfinished commit alone" with scenarios {
+  with_store(() => {
+    expect run_command("--kill-at 2 db put a 1").exit_code == 137
+    before = (page_bytes(), read_file_bytes("db/journal"))
+    _ = output("db {each("get a", "scan", "status", "blockers 3", "check")}")
+    expect before.1 is not none and (page_bytes(), read_file_bytes("db/journal")) == before
+  })
+}
+
 // The downgrade makes two leaves and a branch out of one leaf.
 test "a kill at each step of a downgrade, and another in its recovery, loses no record"
     with scenarios {

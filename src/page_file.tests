@@ -99,6 +99,33 @@ fn one_page(commits: Size) -> Header {
   Header { commits, page_count: 2, root: 1, census: Census.of(1, 0, 0) }
 }
 
+// One release finishes another's commit, so these bytes can't change.
+test "a journal's file, worked by hand" {
+  image = seals.seal(258, copy "body".bytes)
+  var journal = Journal(3)
+  journal.add(image)
+  create("db")
+  save(journal, "db")
+  expect io.read("db/journal") == concat([[3, 0, 0, 0], image, [15, 241, 142, 145]])
+}
+
+test "a journal that can't be read isn't taken to be missing" {
+  create("db")
+  plant_journal(1, one_page(1), [1])
+  Fs.denied = ["db/journal"]
+  expect open("db", :reading) fails io.Error { reason: :denied, .. }
+}
+
+test "after a commit that couldn't be finished, the same run reads it from the journal" {
+  create("db")
+  var store = open("db", :writing)
+  var journal = store.new_journal()
+  journal.add(seals.seal(1, [1]))
+  Fs.free_bytes = 2 * page_size + 100
+  expect store.commit(one_page(0), journal) fails Unfinished { .. }
+  expect store.header == one_page(1) and store.read(1) == seals.seal(1, [1])
+}
+
 test "a kill in a later release's last step of a downgrade doesn't lock this one out" {
   // The page file still counts a page in layout 4, which the journal replaces.
   var body = copy headers.encode(Header { ..one_page(7), census: Census.new() })[..seals.body_size]

@@ -61,6 +61,9 @@ pub fn unseal(id: PageId, image: [u8]) -> [u8] {
   image[..body_size]
 }
 
+// Every release has to read this, so it can't change. The CRC was worked out by another program.
+expect seal(258, copy "body".bytes)[body_size..] == [2, 1, 0, 0, 168, 64, 29, 185]
+
 test "a changed byte is noticed" (at: u16, change: u8) {
   var image = seal(7, copy "body".bytes)
   expect unseal(7, image).starts_with("body")
