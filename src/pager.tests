@@ -61,6 +61,23 @@ test "a newer page that the header doesn't count is damage, and isn't read" {
   expect open("db", 1, :reading).read_page(1) fails Damaged { problem: "page 0 miscounts layout 3" }
 }
 
+test "a header that contradicts the pages stops an edit" {
+  two_pages(1)
+  var store = open("db", 3, :writing)
+  expect store.count_records(-1) fails Damaged { problem: "page 0 miscounts the records" }
+  expect store.node(0) fails Damaged { problem: "page 0 is linked to, but doesn't exist" }
+  expect store.node(3) fails Damaged { problem: "page 3 is linked to, but doesn't exist" }
+
+  store.header.first_free = 2
+  expect store.add_node(leaf("c")) fails Damaged {
+    problem: "page 2 is in use, but is in the free list",
+  }
+
+  store.header.census = Census.of(0, 2, 0)
+  expect store.remove_node(2) fails Damaged { problem: "page 0 miscounts layout 1" }
+  expect store.changed_pages() == 0
+}
+
 test "changed pages stay cached while the others are dropped" {
   page_file.create("db")
   var store = open("db", 3, :writing)

@@ -75,6 +75,16 @@ test "a branch with no children, or a level over 255, is refused" {
   }
 }
 
+// A downgrade relies on this, since it doesn't search the pages that its target can read.
+test "a record that's over its own layout's limit, or has no key, is refused" {
+  layout = each(Layout.all)
+  node = Node(0, [each(cell("k", "v".repeat(layout.max_record_size)), cell("", "v"))])
+  var body = List<u8>()
+  put_header(edit body, layout, node)
+  put_contents(edit body, layout, node)
+  expect decode(1, seals.seal(1, body)) fails Damaged { problem: "page 1 has an impossible cell" }
+}
+
 test "no body makes the decoder panic" (layout: Layout, changes: List<(u8, u8)>) {
   var body = copy encode(1, sample(layout))[..body_size]
   for (at, byte) in changes { body[at % 96] = byte }
