@@ -137,6 +137,33 @@ test "a rollback, from what blocks it to the old release opening the store" with
   })
 }
 
+test "a store in all three layouts says what blocks each release" with scenarios {
+  with_store(() => {
+    _ = output("-r 1 db run", puts(12, 990))
+    _ = output("-r 2 db put key0000 {"v".repeat(994)}")
+    _ = output("-r 3 db put key0011 {"v".repeat(1000)}")
+    expect output("db status") == """
+      records: 12
+      layout 1: 2 pages
+      layout 2: 1 page
+      layout 3: 1 page
+      free: 0 pages
+      release 1: blocked by 2 pages
+      release 2: blocked by 1 page
+      release 3: can open it
+
+      """
+
+    expect run_command("db downgrade 1") == CommandResult {
+      ..failure(1, "the downgrade wasn't started, because 2 records can't fit"),
+      stdout: "too large: key0000 has 1001 bytes, and layout 1 takes at most 1000\n"
+        + "too large: key0011 has 1007 bytes, and layout 1 takes at most 1000\n",
+    }
+
+    expect output("db downgrade 2") == "converted 1 page, and release 2 can open the store\n"
+  })
+}
+
 // Checks that the counts are exact, that they decide who may open the store, and that they're those
 // of the file's own bytes once the journal has been applied.
 fn check_counts() {

@@ -79,6 +79,7 @@ fn check_downgrade(model: Model, target: Release) {
   var store = pager.open("db", 3, :writing)
   _ = rollback.downgrade(edit store, target, batch: 20) catch Refused(refusal) {
     expect not too_large.is_empty() and refusal.misfits.map(misfit => misfit.key) == too_large
+    expect refusal.misfits.all(misfit => misfit.size == misfit.key.size + model[misfit.key].size)
     expect io.read("db/pages") == before
     return
   }

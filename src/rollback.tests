@@ -19,6 +19,11 @@ fn seen_by(release: Release) -> Records {
   records_in(store)
 }
 
+fn counts_in_header() -> List<Int> {
+  store = pager.open("db", 3, :reading)
+  Layout.all.map(layout => Int(store.header.census.count(layout)))
+}
+
 test "a downgrade splits leaves and branches, and keeps every record" {
   page_file.create("db")
   edit_as(
@@ -84,6 +89,60 @@ test "a downgrade doesn't start on a damaged tree" {
   before = copy Fs.files
   expect downgrade_to(1, batch: 1) fails seals.Damaged { .. }
   expect Fs.files == before
+}
+
+test "a downgrade doesn't start if the counts disagree with the tree" {
+  page_file.create("db")
+  edit_as(3, (edit store) => {
+    tree.put(edit store, "a", "1")
+    _ = store.add_node(Node(0, []))  // It's counted, but nothing links to it.
+  })
+
+  before = copy Fs.files
+  expect downgrade_to(1, batch: 1) fails seals.Damaged {
+    problem: "page 0 miscounts the pages that need converting",
+  }
+
+  expect Fs.files == before
+}
+
+test "a downgrade commits after each batch" {
+  page_file.create("db")
+  edit_as(3, (edit store) => for i in 0..40 { tree.put(edit store, i.zero_pad(2), filler(990)) })
+
+  // There are ten leaves and their parent, and none has to split.
+  (batch, commits) = each<(Size, Size)>((1, 10), (4, 3), (batch_pages, 1))
+  expect downgrade_to(1, batch) == 11
+  expect pager.open("db", 1, :reading).header.commits == 1 + commits
+}
+
+test "a disk error at any step of several batches keeps every record, and exact counts" {
+  page_file.create("db")
+  edit_as(3, (edit store) => for i in 0..60 { tree.put(edit store, long_key(i), filler(150)) })
+  before = seen_by(3)
+
+  good_changes = each(0..=50)
+  Disk.failing_changes = [good_changes]
+  is_done = {
+    _ = downgrade_to(1, batch: 1)
+    true
+  } catch _ {
+    false
+  }
+
+  if good_changes == 0 { expect not is_done }
+  if good_changes == 50 { expect is_done }
+  Disk.failing_changes = []
+  expect seen_by(if is_done { 1 } else { 3 }) == before
+
+  // A writer finishes the commit, and then the file alone has to be right, even after a power cut.
+  _ = pager.open("db", 3, :writing)
+  Disk.restart(each(0..3))
+  expect seen_by(3) == before
+  expect count_by_hand(io.read("db/pages")) == counts_in_header()
+
+  _ = downgrade_to(1)
+  expect seen_by(1) == before
 }
 
 test "a power cut between or during batches keeps every record, and the downgrade resumes" {
