@@ -21,10 +21,8 @@ pub fn rebuild(edit store: Pager, parent: PageId, first: Size, count: Size, caus
   (level, links) =
     store.with_node(parent, node => (node.level - 1, copy node.cells[first..first + count]))
 
+  // The helpers below leave this branch alone, since it's above the level that they work on.
   spec branch = store.cached_node(parent)
-  prove branch.level == level + 1
-    and first + count <= branch.cells.size
-    and links == branch.cells[first..first + count]
   prove every file: List<Page> {
     if was_read_from(file) and (old store).agrees_with(file) {
       has_same_tallies(old store, store, file)
@@ -36,17 +34,6 @@ pub fn rebuild(edit store: Pager, parent: PageId, first: Size, count: Size, caus
   pieces = cut(Node(level, remove_children(edit store, links, level)), store.write_layout, cause)
   keys = lowest_keys(links[0].key, pieces)
   new_links = add_children(edit store, keys, pieces, level)
-  prove every file: List<Page> {
-    if was_read_from(file) and (old store).agrees_with(file) {
-      store.agrees_with(file)
-        and store.pages_over(file).get(parent) is some(:tree(_, node))
-        and node == branch
-        and every item: Item {
-          tally_of(store, file, item) + in_cells(new_links, level + 1, item)
-            == tally_of(old store, file, item) + in_cells(links, level + 1, item)
-        }
-    }
-  }
 
   if not replace_links(edit store, parent, first, count, new_links) {
     fail misplaced(child_of(links[0]))
@@ -171,7 +158,6 @@ fn relink(edit branch: Node, first: Size, count: Size, links: [Cell]) -> Bool {
   }
 
   for done in 0..count {
-    invariant branch.level == old branch.level
     invariant branch.cells == (old branch.cells)[..first] + (old branch.cells)[first + done..]
 
     _ = branch.remove(first)
@@ -179,7 +165,6 @@ fn relink(edit branch: Node, first: Size, count: Size, links: [Cell]) -> Bool {
 
   spec rest = branch.cells
   for done, link in links {
-    invariant branch.level == old branch.level
     invariant every item: Item {
       in_cells(branch.cells, branch.level, item)
         == in_cells(rest, branch.level, item) + in_cells(links[..done], branch.level, item)

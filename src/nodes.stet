@@ -98,7 +98,6 @@ proof fn keys_between_share_the_prefix(first: [u8], key: [u8], last: [u8], size:
   if size > 0 {
     keys_between_share_the_prefix(first, key, last, size - 1)
     less_past(key, first, size - 1)
-    less_past(last, key, size - 1)
   }
 }
 
@@ -170,7 +169,6 @@ pub fn separator(below: [u8], above: [u8]) -> List<u8> {
   claim below.less(result) and not above.less(result)
 
   shared = above.common_prefix(below).size
-  proof less_past(below, above, shared)
   proof less_past(above, above[..shared + 1], shared + 1)
   copy above[..shared + 1]
 }

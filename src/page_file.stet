@@ -205,10 +205,7 @@ fn apply(journal: Journal, folder: Path, file: io.File, edit fuse: Fuse) {
     }
   }
 
-  ids = journal.page_ids()
-  for done, id in ids {
-    invariant every earlier in ids[..done] { was_written(file, earlier, journal.image(earlier)) }
-
+  for id in journal.page_ids() {
     image = journal.image(id) else panic("a journal has the pages that it lists")
 
     // A kill here leaves a torn page, which is the worst that a real one could do.

@@ -78,12 +78,6 @@ pub proof fn admits_by_the_real_pages(store: Pager, file: List<Page>, release: R
   claim store.header.census.admits(release) == every page in store.pages_over(file) {
     if page is :tree(layout, _) { can_read(release, layout) }
   }
-
-  census.admits_exactly_the_safe_releases(
-    store.header.census,
-    store.pages_over(file).map(page => page.layout()),
-    release,
-  )
 }
 
 pub data Unreadable { release: Release, census: Census }

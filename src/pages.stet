@@ -244,8 +244,6 @@ fn read_cells(
 
   var found = List<Cell>()
   for done in 0..count {
-    invariant in_order(found) and found.size == done
-    invariant found.all(cell => is_possible(cell, layout, level))
     invariant every cells: List<Cell> {
       if cells.size == count
           and are_storable(cells, layout, level, prefix)

@@ -49,7 +49,6 @@ fn route_to(edit store: Pager, key: [u8]) -> Route? {
   var level = store.with_node(page, node => node.level)
   loop {
     invariant store.header.root == old store.header.root and loses_nothing(old store, store)
-    invariant store.header.root == if steps.first() is some(step) { step.page } else { page }
 
     child = store.with_node(page, node => {
       if node.level != level { fail misplaced(page) }
@@ -123,9 +122,7 @@ pub fn remove(edit store: Pager, key: [u8]) -> ignorable Bool {
 
   route = route_to(edit store, key) else return false
   if not remove_from_leaf(edit store, route.leaf, key) { return false }
-  prove changes_only(key, old store, store)
   store.count_records(-1)
-  prove changes_only(key, old store, store)
   settle(edit store, route, :shrank)
   shorten(edit store)
   true
@@ -166,8 +163,6 @@ pub fn convert_route(edit store: Pager, key: [u8], target: Release) -> List<u8>?
     .map(step => store.with_node(step.page, node => copy node.cells[step.index + 1].key))
 
   for page in route.steps.map(step => step.page) + [route.leaf] {
-    invariant store.header.root == route.top() and loses_nothing(old store, store)
-
     convert_if_unreadable(edit store, page, target)
   }
 
@@ -191,7 +186,6 @@ fn settle(edit store: Pager, route: Route, cause: Cause) {
 
   var page = route.leaf
   for at, step in reverse route.steps {
-    invariant store.header.root == route.top() and loses_nothing(old store, store)
     invariant page == if at < route.steps.size { route.steps[at].page } else { route.leaf }
 
     if is_overfull(edit store, page) {
@@ -231,8 +225,6 @@ fn shorten(edit store: Pager) {
   claim if succeeds { loses_nothing(old store, store) }
 
   while store.header.root is some(root) {
-    invariant loses_nothing(old store, store)
-
     if not drop_if_needless(edit store, root) { return }
   }
 }
