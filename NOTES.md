@@ -26,7 +26,8 @@
   more if their keys share long prefixes.
 - A downgrade leaves a page alone if the target can read it, unless a child of that page splits.
 - A release that can't open a store can't print its status or downgrade it either.
-- A store that counts pages in a layout above 3 is refused by all three releases.
+- A store that counts pages in a layout above 3 is refused by all three releases, unless a committed
+  journal has replaced the last of those pages.
 - A script with a bad line, a record that's too large or no newline at its end makes no edit at all.
   Its end commits. Blank lines, and those that start with `#`, are skipped.
 - After a file error, the commit that was under way may have happened or not. If the disk fills once

@@ -76,22 +76,50 @@ so that load takes 510 MB.
 
 ## What's proved, and what isn't
 
+A proof can't see the disk. So those about a store hold for any pages that its file may have, if
+each read returns the bytes that this program writes for that page. They cover the calls that
+succeed, between one commit and the next.
+
 Proved:
-- A release never has a store open whose counts include a layout that it can't read. It's refused
-  for its counts only in that case, and then doesn't apply the journal. If the counts are exact,
-  that lets in just the releases that can read every page.
-- The arithmetic for one page's change of layout keeps the counts exact.
-- Splitting a node keeps every cell, once and in order, and each piece fits or is a single cell.
-- A downgrade converts and commits nothing unless its search found no record that's too large. In
-  any one leaf, the search names every such record.
-- A commit overwrites no page until its journal is saved, and the journal is removed only after a
-  sync of the pages.
+- **Who may open a store.** A release never has a store open whose counts include a layout that it
+  can't read, or one above 3. It's refused for the counts of layouts 1 to 3 only in that case, and
+  then doesn't apply the journal. With exact counts, that lets in just the releases that can read
+  every page.
+- **The counts.** If they're exact for the file's pages, they're still exact after any page is
+  added, edited, converted or freed. A commit's journal has the bytes of each changed page, the
+  header with those counts, and no other page.
+- **The records.** Each step of a downgrade leaves every record in the leaves, as many times as it
+  was there, and leaves no page without its link or link without its page. A put or a delete does
+  the same for the records with other keys. The keys in a page are always in order. That a record
+  is in the leaf where a search looks for it is only tested, as is what happens to the edited key.
+- **Splitting** keeps every cell, once and in order, and each piece fits or is a single cell. A
+  record within a layout's limit fits one of its pages.
+- **A refusal.** A downgrade converts and commits nothing unless its search found no record that's
+  too large, and a refusal holds just what the search found. In any one leaf, the search names the
+  records over the limit, each once and with its real size, and no others. That it reaches every
+  leaf, and the lines that are printed, are only tested.
+- **The bytes.** A page in any layout, a header and a journal each read back as they were written.
+  A page or a header is decoded only if its checksum and its position are right, and no bytes make
+  those two decoders panic. That a checksum notices damage is only tested.
+- **The order of a commit.** No page is overwritten until the journal is durably saved. The journal
+  is removed only after each of its pages has been written whole and in its place, and a sync has
+  followed the last write. A script's commit isn't reported until all that is done, and a put, a
+  delete or a step of a downgrade that failed is never committed.
 
-Checked as it runs: each page's checksum, position and layout as it's read, that each page fits its
-layout as it's written, and that the counts admit the target before a downgrade reports success.
+Checked as it runs: that a page which is read has a layout that the release knows, that each page
+fits its layout as it's written, that a downgrade's search met as many unreadable pages as are
+counted, and that the counts admit the target before a downgrade reports success.
 
-Only tested: that every page's change is counted, that the counts and records survive kills, that
-the search reaches every leaf, the tree's edits (so that a whole downgrade keeps every record), the
-byte formats, and locking. The tests compare generated histories with a plain map and with a recount
-of the file's bytes, and simulate kills, power cuts and failing disks. test/large.py sends real
-SIGKILLs to a store of 200,000 records, and checks the file with a reader of its own.
+Only tested: what a kill, a power cut or a failing disk leaves behind. The proofs give the order of
+the steps, and not that the disk keeps what it was sent, so they don't carry the counts and the
+records from one commit or run to the next. Also only tested are that the journal's file holds the
+journal, that the formats are the documented ones, the count of records, the free list, that valid
+edits and downgrades succeed, and that the lock keeps runs apart.
+
+The tests compare generated histories with a plain map and with a recount of the file's bytes,
+simulate kills, power cuts and failing disks, and try stores whose pages contradict each other.
+test/large.py sends real SIGKILLs to a store of 200,000 records, and checks the file with a reader
+of its own.
+
+The terms that the claims use are in src/pager.stet and src/tallies.stet, and
+`stet prove --list-claims` lists the claims.
