@@ -89,9 +89,9 @@ Proved:
   added, edited, converted or freed. A commit's journal has the bytes of each changed page, the
   header with those counts, and no other page.
 - **The records.** Each step of a downgrade leaves every record in the leaves, as many times as it
-  was there, and leaves no page without its link or link without its page. A put or a delete does
-  the same for the records with other keys. The keys in a page are always in order. That a record
-  is in the leaf where a search looks for it is only tested, as is what happens to the edited key.
+  was there, and parts no page from the link that leads to it. A put or a delete does the same for
+  the records with other keys. The keys in a page are always in order. That a record is in the leaf
+  where a search looks for it is only tested, as is what happens to the edited key.
 - **Splitting** keeps every cell, once and in order, and each piece fits or is a single cell. A
   record within a layout's limit fits one of its pages.
 - **A refusal.** A downgrade converts and commits nothing unless its search found no record that's

@@ -45,6 +45,21 @@ pub fn open(folder: Path, access: Access, fuse: Fuse = Fuse(none)) -> PageFile {
   claim before read_image(_, _) { io.File.lock returned _ }
   claim before io.File.lock(_, _, is_shared) { is_shared == (access is :reading) }
 
+  // The header, and so the counts, come from the journal if there is one, and else from page 0.
+  claim if succeeds {
+    any read_journal(from) returned found { from == folder and identical(found, result.unfinished) }
+  }
+
+  claim if succeeds {
+    if result.unfinished is some(journal) {
+      journal.image(0) is some(image) and headers.decode(image) == result.header
+    } else {
+      any read_image(_, id) returned image {
+        id == 0 and image.size == page_size and headers.decode(image) == result.header
+      }
+    }
+  }
+
   path = pages_path(folder)
   file = if access is :writing { io.open_to_write(path, create: false) } else { io.open(path) }
   file.lock(shared: access is :reading)
