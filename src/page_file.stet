@@ -171,6 +171,11 @@ pub fn PageFile.commit(edit self, header: Header, take journal: Journal) {
     }
   }
 
+  // No commit locks the next run out: the header that it saves is one that `open` accepts.
+  claim before save(saved, _) {
+    saved.image(0) is some(image) and headers.decode(image).census == header.census
+  }
+
   claim before apply(applied, _, _, _) {
     last save(saved, _) returned _ and identical(saved, applied)
   }
