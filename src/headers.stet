@@ -32,7 +32,7 @@ pub fn Header.free_pages(self) -> Int { Int(@page_count) - 1 - @census.total() }
 
 // A header reads back with the same counts.
 pub proof fn reads_back(header: Header) {
-  require adds_up(header), header.root != 0, header.first_free != 0
+  require adds_up(header)
   claim if encode(header) returns image { decode(image) == header }
 }
 
@@ -72,11 +72,7 @@ pub fn decode(image: [u8]) -> Header {
   // The counts are those in the bytes, so a store that counts a later layout is never opened.
   claim if succeeds { is_sealed(0, image) and spells(image[..body_size], result) }
   claim every header: Header {
-    if is_sealed(0, image)
-        and spells(image[..body_size], header)
-        and adds_up(header)
-        and header.root != 0
-        and header.first_free != 0 {
+    if is_sealed(0, image) and spells(image[..body_size], header) and adds_up(header) {
       succeeds and result == header
     }
   }
@@ -111,8 +107,11 @@ fn count_in(body: [u8], layout_number: Int) -> Size {
   Int(body.load_le32(counts_at + 4 * (layout_number - 1)))
 }
 
-fn adds_up(header: Header) -> Bool {
+// Whether the counts and the links agree. A store whose header fails this can't be opened.
+pub fn adds_up(header: Header) -> Bool {
   header.free_pages() >= 0
+    and header.root != 0
+    and header.first_free != 0
     and (header.first_free is none) == (header.free_pages() == 0)
     and (header.root is none) == (header.census.total() == 0)
 }

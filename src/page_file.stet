@@ -180,6 +180,9 @@ pub fn PageFile.commit(edit self, header: Header, take journal: Journal) {
     last save(saved, _) returned _ and identical(saved, applied)
   }
 
+  // An edit gets here with such a header if it followed a damaged link.
+  if not headers.adds_up(header) { fail damaged_page(0, "miscounts the tree or the free list") }
+
   next = Header { ..header, commits: @header.commits + 1 }
   journal.add(headers.encode(next))
 
