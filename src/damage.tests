@@ -36,3 +36,12 @@ test "a split that finds the free list cut short is refused, and the records can
   expect edit_as(1, (edit store) => tree.put(edit store, "aa", filler(990))) fails Damaged { .. }
   expect Fs.files == files and scan() == records
 }
+
+test "a scan of a leaf that missed a write doesn't pass for the whole store" {
+  page_file.create("db")
+  edit_as(3, (edit store) => tree.put(edit store, "a", "1"))
+  earlier = io.read("db/pages")
+  edit_as(3, (edit store) => tree.put(edit store, "b", "2"))
+  overwrite(1, earlier[4096..])
+  expect scan() fails Damaged { problem: "page 0 counts 2 records, but there are 1" }
+}
