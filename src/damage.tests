@@ -9,6 +9,7 @@ import ./pager
 import ./pages
 import ./seals { Damaged, PageId }
 import ./tree
+import ./walk
 
 with Fs, Disk, FileInfo, FileControl = FakeDisk.new()
 
@@ -44,4 +45,48 @@ test "a scan of a leaf that missed a write doesn't pass for the whole store" {
   edit_as(3, (edit store) => tree.put(edit store, "b", "2"))
   overwrite(1, earlier[4096..])
   expect scan() fails Damaged { problem: "page 0 counts 2 records, but there are 1" }
+}
+
+// Puts or deletes a run of neighboring keys, in one commit.
+data Run { is_put: Bool, first: u8, count: u8 }
+type Runs = List<Run> where 1 <= it.size <= 6
+
+fn Run.apply(self) {
+  edit_as(
+    3,
+    (edit store) => for i in 0..Int(@count % 24) {
+      key = (Int(@first % 24) + i).zero_pad(2)
+      if @is_put { tree.put(edit store, key, filler(900)) } else { tree.remove(edit store, key) }
+    },
+  )
+}
+
+// Makes a store by these runs, and returns each page's earlier images, with their positions.
+fn earlier_pages(runs: [Run]) -> List<(PageId, List<u8>)> {
+  page_file.create("db")
+  var images = Set<List<u8>>()
+  for run in [Run { is_put: true, first: 0, count: 12 }] + runs {
+    for image in io.read("db/pages").chunks(4096) { images.add(image) }
+    run.apply()
+  }
+
+  images.keys().map(image => (seals.sealed_id(image), image))
+}
+
+test "whichever page missed a write, a walk that ends has met every counted record" (runs: Runs) {
+  earlier = earlier_pages(runs)
+  sound = io.read("db/pages")
+  for (id, image) in earlier {
+    overwrite(0, sound)
+    overwrite(id, image)
+    store = pager.open("db", 3, :reading) catch Damaged(_) { continue }
+    var records: Size = 0
+    walk.each_page(store, (_, _, node) => if node.is_leaf() {
+      records += node.cells.size
+    }) catch Damaged(_) {
+      continue
+    }
+
+    expect records == store.header.records
+  }
 }
