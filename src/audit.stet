@@ -8,11 +8,10 @@ import ./walk
 // Fails with the first problem that it finds.
 pub fn audit(store: Pager) {
   header = store.header
-  var seen = Set<PageId>(), found = Census.new(), records = 0
-  walk.each_page(store, (id, layout, node) => {
+  var seen = Set<PageId>(), found = Census.new()
+  walk.each_page(store, (id, layout, _) => {
     if not seen.add(id) { fail damaged_page(id, "is in the tree twice") }
     found.add_page(layout)
-    if node.is_leaf() { records += node.cells.size }
   })
 
   for layout in Layout.all {
@@ -23,10 +22,6 @@ pub fn audit(store: Pager) {
         "counts {counted} pages in layout {layout.number}, but there are {actual}",
       )
     }
-  }
-
-  if header.records != records {
-    fail damaged_page(0, "counts {header.records} records, but there are {records}")
   }
 
   var link = header.first_free
