@@ -87,6 +87,19 @@ test "a journal isn't applied to a page file from a backup" {
   expect create("db") fails io.Error { reason: :exists, .. }
 }
 
+test "a journal isn't applied to a larger store that has made as many commits" {
+  leave_journal()
+  saved = io.read("db/journal")
+  io.remove_tree("db")
+  create("db")
+  fill_store(9)
+  io.save("db/journal", saved)
+
+  before = copy Fs.files
+  expect fill_store(2) fails Damaged { problem: foreign }
+  expect Fs.files == before
+}
+
 // Saves a journal by hand, which has the header and a page for each id.
 fn plant_journal(old_page_count: u32, header: Header?, ids: [PageId]) {
   var journal = Journal(old_page_count)
