@@ -60,6 +60,11 @@ pub fn open(folder: Path, access: Access, fuse: Fuse = Fuse(none)) -> PageFile {
     }
   }
 
+  // A journal is accepted only if it has every page that `recover` would cut off the file.
+  claim if succeeds and result.unfinished is some(journal) {
+    any io.File.size(_) returned size { has_added_pages(journal, size) }
+  }
+
   path = pages_path(folder)
   file = if access is :writing { io.open_to_write(path, create: false) } else { io.open(path) }
   file.lock(shared: access is :reading)
@@ -67,6 +72,14 @@ pub fn open(folder: Path, access: Access, fuse: Fuse = Fuse(none)) -> PageFile {
   unfinished = read_journal(folder)
   header = if unfinished is some(journal) { header_after(file, journal) } else { header_in(file) }
   PageFile { folder, file, header, unfinished, fuse }
+}
+
+// Whether the journal has each page that a file of this size has beyond those from before the
+// commit.
+spec fn has_added_pages(journal: Journal, file_size: Size) -> Bool {
+  every id in Int(journal.old_page_count())..file_size.ceil_div(page_size) {
+    u32.of(id) is some(page) and journal.image(page) is not none
+  }
 }
 
 fn read_journal(folder: Path) -> Journal? {
@@ -128,6 +141,10 @@ pub fn PageFile.read(self, id: PageId) -> List<u8> {
 // Finishes the commit that an earlier run left, if there is one. A writer has to start with this.
 pub fn PageFile.recover(edit self) {
   claim before io.File.resize(_, _) { io.sync_parent(journal_path(old @folder)) returned _ }
+  claim before io.File.resize(_, size) {
+    old @unfinished is some(journal) and size == journal.old_page_count() * page_size
+  }
+
   claim before apply(journal, _, _, _) {
     io.File.resize returned _ and identical(some(journal), old @unfinished)
   }

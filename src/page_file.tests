@@ -170,6 +170,31 @@ test "a journal that can't be this file's next commit is refused, and nothing ch
   expect Fs.files == before
 }
 
+// The commit takes a store from 3 pages to 5, counting the header.
+test "a journal is accepted beside just the page files that its commit could have left" {
+  before = Header { commits: 1, page_count: 3, root: 1, census: Census.of(2, 0, 0) }
+  after = Header { commits: 2, page_count: 5, root: 1, census: Census.of(4, 0, 0) }
+  stored = Header { ..before, commits: each(0..=3), page_count: each(2, 3, 4, 5, 6) }
+  (image, could_be_left) = each<(List<u8>, Bool)>(
+    (headers.encode(stored), stored == before),
+    (headers.encode(after), true),
+    (headers.encode(after)[..2048] + headers.encode(before)[2048..], true),
+  )
+
+  size = each(3, 5) * page_size + each(-1, 0, 1)
+  added = each<List<PageId>>([3, 4], [3], [4])
+  create("db")
+  io.save("db/pages", image)
+  io.open_to_write("db/pages").resize(size)
+  plant_journal(3, after, added)
+
+  if could_be_left and 3 * page_size <= size <= 5 * page_size and added.size == 2 {
+    expect open("db", :writing).header == after
+  } else {
+    expect open("db", :writing) fails Damaged { problem: foreign }
+  }
+}
+
 test "a page file of the wrong size is refused" {
   create("db")
   fill_store(2)
