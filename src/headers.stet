@@ -96,11 +96,12 @@ pub fn decode(image: [u8]) -> Header {
   header
 }
 
-// Returns how many commits a header has seen, whichever layouts it counts.
-pub fn commits_in(image: [u8]) -> Size {
+// Returns a header's count of commits and of pages, whichever layouts it counts.
+pub fn commits_and_pages_in(image: [u8]) -> (Size, u32) {
   require image.size == page_size
 
-  Size.of(seals.unseal(0, image).load_le64(8)) else fail impossible()
+  body = seals.unseal(0, image)
+  (Size.of(body.load_le64(8)) else fail impossible(), body.load_le32(24))
 }
 
 fn count_in(body: [u8], layout_number: Int) -> Size {

@@ -98,16 +98,28 @@ fn header_in(file: io.File) -> Header {
 
 fn header_after(file: io.File, journal: Journal) -> Header {
   header = headers.decode(journal.image(0) else fail foreign_journal())
-  if file.size() < offset_of(journal.old_page_count()) { fail foreign_journal() }
-  if journal.page_ids().any(id => id >= header.page_count) { fail foreign_journal() }
+  if not could_have_left(journal, header, file.size()) { fail foreign_journal() }
 
   // The file's own header may be torn. If it isn't, it shows whether someone has restored just one
   // of the two files from a backup.
   // That header may count a later layout, whose last pages the journal replaces.
   stored = read_image(file, 0) catch Damaged(_) { return header }
-  commits = headers.commits_in(stored) catch Damaged(_) { return header }
-  if journal.image(0) != stored[..] and commits + 1 != header.commits { fail foreign_journal() }
+  (commits, page_count) = headers.commits_and_pages_in(stored) catch Damaged(_) { return header }
+  is_previous = commits + 1 == header.commits and page_count == journal.old_page_count()
+  if not is_previous and journal.image(0) != stored[..] { fail foreign_journal() }
   header
+}
+
+// Whether the journal's commit, which ends with this header, could have left a file of this size.
+fn could_have_left(journal: Journal, header: Header, file_size: Size) -> Bool {
+  claim if result { has_added_pages(journal, file_size) }
+
+  for id in journal.old_page_count()..header.page_count {
+    if journal.image(id) is none { return false }
+  }
+
+  offset_of(journal.old_page_count()) <= file_size <= offset_of(header.page_count)
+    and journal.page_ids().all(id => id < header.page_count)
 }
 
 fn foreign_journal() -> Damaged {
