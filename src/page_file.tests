@@ -1,3 +1,4 @@
+import file_details
 import system { FakeDisk }
 import ./census { Census }
 
@@ -74,6 +75,19 @@ test "a reader sees an unfinished commit without writing, and a writer finishes 
   var store = open("db", :writing)
   store.recover()
   expect io.list_names("db") == ["pages"] and header_in(store.file) == store.header
+}
+
+test "whoever can read the page file can read the journal, and nobody else" {
+  create("db")
+  mode = each(0o600, 0o640, 0o666)
+  file_details.chmod("db/pages", mode)
+  file_details.chown("db/pages", 1000, 1001)
+  Fs.default_umask = each(0o022, 0o077)
+  Fs.free_bytes = 5 * page_size
+  expect fill_store(3) fails Unfinished { .. }
+
+  journal = file_details.metadata("db/journal", follow: false) else panic("the journal was left")
+  expect (journal.mode, journal.user, journal.group) == (mode, 1000, 1001)
 }
 
 test "a journal isn't applied to a page file from a backup" {
