@@ -1,4 +1,5 @@
-// A store's files. Its folder has `pages`, and while a commit is under way, `journal`.
+// A store's files. Its folder has `pages`, and while a commit is under way, `journal`. That's
+// written as `journal.new`, which nothing reads, and is saved by being renamed.
 //
 // A commit happens at the moment that its journal is saved. Its pages are then overwritten in
 // place, and the journal is removed. If a kill comes in between, readers take those pages from the
@@ -29,6 +30,8 @@ fn pages_path(folder: Path) -> Path { "{folder}/pages" }
 
 fn journal_path(folder: Path) -> Path { "{folder}/journal" }
 
+fn draft_path(folder: Path) -> Path { "{folder}/journal.new" }
+
 pub fn create(folder: Path) {
   io.make_folders(folder)
   if io.exists(journal_path(folder)) { fail io.error(journal_path(folder), :exists) }
@@ -38,7 +41,7 @@ pub fn create(folder: Path) {
 // Waits until no other run is writing, and for a writer, until none is reading. It changes nothing.
 pub fn open(folder: Path, access: Access, fuse: Fuse = Fuse(none)) -> PageFile {
   claim io.File.write_at never called, io.File.resize never called
-  claim io.save_with never called, io.remove never called
+  claim io.save_with never called, io.remove never called, io.rename never called
 
   // Neither file is read before the lock is held, and only readers share that.
   claim before read_journal(_) { io.File.lock returned _ }
@@ -184,9 +187,9 @@ pub fn PageFile.commit(edit self, header: Header, take journal: Journal) {
   proved require journal.old_page_count() == @header.page_count
 
   // No page is overwritten until the journal is saved, and success isn't reported before that.
-  claim before io.File.write_at(_, _, _) { io.save_with returned _ }
-  claim before io.save_with(path, durable, _) { path == journal_path(old @folder) and durable }
-  claim if succeeds { io.save_with returned _ and apply returned _ }
+  claim before apply(_, _, _, _) { io.rename returned _ }
+  claim before io.rename(_, to, durable) { to == journal_path(old @folder) and durable }
+  claim if succeeds { io.rename returned _ and apply returned _ }
   claim never uses files except [save, apply]
 
   // The counts go in the same journal as their pages, and that's the one that's applied.
@@ -225,10 +228,32 @@ pub fn PageFile.commit(edit self, header: Header, take journal: Journal) {
 }
 
 fn save(journal: Journal, folder: Path) {
-  io.save_with(journal_path(folder), add => {
-    add(journal.bytes)
-    add(journal.checksum())
-  })
+  // It writes only to the draft, and renames that only once it's whole.
+  claim never uses files except [write_draft, io.remove, io.rename]
+  claim before io.remove(path, _) { path == draft_path(folder) }
+  claim before io.rename(from, _, _) {
+    from == draft_path(folder) and write_draft(folder: folder) returned _
+  }
+
+  io.remove(draft_path(folder), durable: false)  // A kill may have left one.
+  write_draft(journal, folder) catch cause {
+    // The disk may be full, so give back the room.
+    io.remove(draft_path(folder), durable: false) catch _ {}
+    fail cause
+  }
+
+  io.rename(draft_path(folder), journal_path(folder))
+}
+
+// The journal holds records, and is needed to read the store. So it gets the page file's owner and
+// permissions, whoever is writing.
+fn write_draft(journal: Journal, folder: Path) {
+  claim never uses files except [io.create_new, io.File.add, io.File.sync]
+
+  draft = io.create_new(draft_path(folder), replacing: pages_path(folder))
+  draft.add(journal.bytes)
+  draft.add(journal.checksum())
+  draft.sync()
 }
 
 spec fn was_written(file: io.File, id: PageId, image: [u8]?) -> Bool {

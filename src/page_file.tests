@@ -136,6 +136,18 @@ test "a journal's file, worked by hand" {
   expect io.read("db/journal") == concat([[3, 0, 0, 0], image, [15, 241, 142, 145]])
 }
 
+test "a journal that was never saved is ignored, and doesn't stay" {
+  create("db")
+  io.save("db/journal.new", "half a journal")
+  expect stored_count() == 0
+  fill_store(1)
+  expect io.list_names("db") == ["pages"]
+
+  Fs.free_bytes = page_size
+  expect fill_store(3) fails io.Error { reason: :full, .. }
+  expect io.list_names("db") == ["pages"] and stored_count() == 1
+}
+
 test "a journal that can't be read isn't taken to be missing" {
   create("db")
   plant_journal(1, one_page(1), [1])
