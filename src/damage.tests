@@ -3,10 +3,11 @@
 import io
 import system { FakeDisk }
 import ./helpers { Records, edit_as, filler, records_in }
-import ./nodes { Node }
+import ./headers { Header }
+import ./nodes { Cell, Node }
 import ./page_file
 import ./pager
-import ./pages
+import ./pages { child_cell }
 import ./seals { Damaged, PageId }
 import ./tree
 import ./walk
@@ -45,6 +46,29 @@ test "a scan of a leaf that missed a write doesn't pass for the whole store" {
   edit_as(3, (edit store) => tree.put(edit store, "b", "2"))
   overwrite(1, earlier[4096..])
   expect scan() fails Damaged { problem: "page 0 counts 2 records, but there are 1" }
+}
+
+test "a count of commits that can't go higher is damage" {
+  two_leaves_and_two_free_pages()
+  header = headers.decode(io.read("db/pages")[..4096])
+  overwrite(0, headers.encode(Header { ..header, commits: 1 << 56 }))
+  expect edit_as(1, (edit store) => tree.put(edit store, "f", "")) fails Damaged { .. }
+}
+
+test "a root that has to split at the highest level is damage" {
+  page_file.create("db")
+  var store = pager.open("db", 1, :writing)
+  records = ["a", "b", "c", "d"].map(key => Cell { key: copy key.bytes, value: filler(990) })
+  var page = store.add_node(Node(0, records))
+
+  // No branch has room for another link. All but its first lead nowhere.
+  for level in 1..=255 {
+    others = List.filled_by(15, i => child_cell(concat(["z", [u8(level), u8(i)], filler(252)]), 0))
+    page = store.add_node(Node(u8(level), [child_cell([], page)] + others))
+  }
+
+  store.set_root(page)
+  expect tree.put(edit store, "aa", filler(990)) fails Damaged { .. }
 }
 
 // Puts or deletes a run of neighboring keys, in one commit.
