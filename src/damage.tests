@@ -8,6 +8,7 @@ import ./nodes { Cell, Node }
 import ./page_file
 import ./pager
 import ./pages { child_cell }
+import ./rollback
 import ./seals { Damaged, PageId }
 import ./tree
 import ./walk
@@ -69,6 +70,38 @@ test "a root that has to split at the highest level is damage" {
 
   store.set_root(page)
   expect tree.put(edit store, "aa", filler(990)) fails Damaged { .. }
+}
+
+type Write = split | downgrade | empty
+
+fn Write.run(self) {
+  var store = pager.open("db", 3, :writing)
+  match self {
+    :split => tree.put(edit store, "aa", filler(990))
+    :downgrade => { _ = rollback.downgrade(edit store, 1) }
+    :empty => for key in ["a", "aa", "b", "c", "d", "e"] { tree.remove(edit store, key) }
+  }
+
+  store.commit()
+}
+
+test "whatever number a page has in any field, no write panics or leaves the store unopenable" {
+  two_leaves_and_two_free_pages()
+  sound = io.read("db/pages")
+  id = each(0..6)
+  number =
+    each<List<u8>>([0], [1], [2], [3], [4], [5], [255, 255, 255, 255], [0, 0, 0, 0, 0, 0, 0, 1])
+  for at in 0..96 {
+    body = sound[id * 4096..][..seals.body_size]
+    io.save("db/pages", sound)
+    overwrite(u32(id), seals.seal(u32(id), body[..at] + number + body[at + number.size..]))
+    _ = pager.open("db", 3, :reading) catch _ { continue }
+
+    for write in Write.all {
+      write.run() catch Damaged(_) {}
+      _ = pager.open("db", 3, :reading)
+    }
+  }
 }
 
 // Puts or deletes a run of neighboring keys, in one commit.
