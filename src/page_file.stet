@@ -215,7 +215,8 @@ pub fn PageFile.commit(edit self, header: Header, take journal: Journal) {
   // An edit gets here with such a header if it followed a damaged link.
   if not headers.adds_up(header) { fail damaged_page(0, "miscounts the tree or the free list") }
 
-  next = Header { ..header, commits: @header.commits + 1 }
+  commits = Size.of(@header.commits + 1) else fail damaged_page(0, "counts too many commits")
+  next = Header { ..header, commits }
   journal.add(headers.encode(next))
 
   @fuse.step()

@@ -7,7 +7,7 @@ import ./layouts { Layout, Release, can_read, max_key_size }
 import ./nodes { Cell, Node }
 import ./pager { Pager, was_read_from }
 import ./pages { Page, child_cell, child_of }
-import ./seals { PageId }
+import ./seals { PageId, damaged_page }
 import ./tallies {
   Item, changes_only, has_key, has_same_tallies_but_for, in_cells, is_item, is_leaf_page,
   loses_nothing,
@@ -216,6 +216,7 @@ fn add_root(edit store: Pager, root: PageId) -> PageId {
   }
 
   level = store.with_node(root, node => node.level)
+  if level == 255 { fail damaged_page(root, "has an impossible level") }
   page = store.add_node(Node(level + 1, [child_cell([], root)]))
   store.set_root(page)
   page
