@@ -18,9 +18,10 @@ import ./seals { Damaged }
 import ./tree { BadRecord }
 import ./walk
 
-// Every command gets its store from pager.open, which is where a release is refused, and changes
-// files only by a commit or by finishing one.
+// Every command gets its store from pager.open, which is where a release is refused, as the
+// session's release. It changes files only by a commit or by finishing one.
 claim never uses page_file.open except [pager.open]
+claim never uses pager.open except [Session.open]
 claim never uses files except [page_file.create, pager.open, PageFile.read, PageFile.commit]
 
 // An edit that failed halfway is never committed.
@@ -62,7 +63,11 @@ table Exit   | code: u8 {
 // Which store to open, and as whom.
 data Session { folder: Path, release: Release, fuse: Fuse }
 
-fn Session.open(self, access: Access) -> Pager { pager.open(@folder, @release, access, @fuse) }
+fn Session.open(self, access: Access) -> Pager {
+  claim if succeeds { result.release == @release }
+
+  pager.open(@folder, @release, access, @fuse)
+}
 
 fn run(session: Session, command: Command) -> Exit {
   match command {

@@ -20,6 +20,8 @@ pub data Blockers { pages: Size = 0, overfull: Size = 0, misfits: List<Misfit> =
 pub data Refused { misfits: List<Misfit> }
 
 pub fn blockers(store: Pager, target: Release) -> Blockers {
+  claim before misfits_in(_, layout) { layout == written_by(target) }
+
   var found = Blockers {}
   if store.header.census.admits(target) { return found }
 
