@@ -98,7 +98,8 @@ test "whatever number a page has in any field, no write panics or leaves the sto
     _ = pager.open("db", 3, :reading) catch _ { continue }
 
     for write in Write.all {
-      write.run() catch Damaged(_) {}
+      before = io.read("db/pages")
+      write.run() catch Damaged(_) { expect io.read("db/pages") == before }
       _ = pager.open("db", 3, :reading)
     }
   }
