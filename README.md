@@ -55,6 +55,8 @@ That kill tore a page, but the commit was already in the journal, so the downgra
 - `--release` is 3 unless you say otherwise. Release N writes layout N, and reads layouts 1 to N.
 - `--kill-at` ends the program at that step of writing, counting from 1. A commit's steps are saving
   its journal, overwriting each page (which the kill leaves half written), syncing, and removing the journal.
+- Put `--` before a key or a value that might be spelled like an option, as in `put -- "$k" "$v"`.
+  Otherwise `-h` prints the help, stores nothing and exits with 0.
 - In a script and in a list of keys or records, `\xHH` is a byte and `\\` is a backslash.
 - The exit code is 1 for a missing key or a blocked rollback, 2 for bad input, 3 if the release can't
   open the store, 4 for damage, 5 for a file error, and 137 after `--kill-at`.
@@ -96,28 +98,32 @@ Proved:
   record within a layout's limit fits one of its pages.
 - **A refusal.** A downgrade converts and commits nothing unless its search found no record that's
   too large, and a refusal holds just what the search found. In any one leaf, the search names the
-  records over the limit, each once and with its real size, and no others. That it reaches every
-  leaf, and the lines that are printed, are only tested.
-- **The bytes.** A page in any layout, a header and a journal each read back as they were written.
-  A page or a header is decoded only if its checksum and its position are right, and no bytes make
-  those two decoders panic. That a checksum notices damage is only tested.
+  records over the target's limit, each once and with its real size, and no others. That it reaches
+  every leaf and keeps what it found in each, and the lines that are printed, are only tested.
+- **The bytes.** A page in any layout, a header whose counts add up and a journal each read back as
+  they were written. A page or a header is decoded only if its checksum and its position are right,
+  and no bytes make those two decoders panic. That a checksum notices damage is only tested.
 - **The order of a commit.** No page is overwritten until the journal is durably saved. The journal
   is removed only after each of its pages has been written whole and in its place, and a sync has
   followed the last write. A script's commit isn't reported until all that is done, and a put, a
   delete or a step of a downgrade that failed is never committed.
 
 Checked as it runs: that a page which is read has a layout that the release knows, that each page
-fits its layout as it's written, that a downgrade's search met as many unreadable pages as are
-counted, and that the counts admit the target before a downgrade reports success.
+fits its layout as it's written, that a scan met as many records as are counted, that a downgrade's
+search met as many records and unreadable pages, and that the counts admit the target before a
+downgrade reports success. Two more checks are proved to be enough: no commit saves a header that
+can't be read back, and no journal is accepted unless it has every page that finishing it would
+cut off the file.
 
 Only tested: what a kill, a power cut or a failing disk leaves behind. The proofs give the order of
 the steps, and not that the disk keeps what it was sent, so they don't carry the counts and the
 records from one commit or run to the next. Also only tested are that the journal's file holds the
-journal, that the formats are the documented ones, the count of records, the free list, that valid
-edits and downgrades succeed, and that the lock keeps runs apart.
+journal and has the page file's permissions, that the formats are the documented ones, the count of
+records, the free list, that valid edits and downgrades succeed, and that the lock keeps runs apart.
 
 The tests compare generated histories with a plain map and with a recount of the file's bytes,
-simulate kills, power cuts and failing disks, and try stores whose pages contradict each other.
+simulate kills, power cuts and failing disks, alone and one after another, and try stores whose
+pages are out of date or contradict each other.
 test/large.py sends real SIGKILLs to a store of 200,000 records, and checks the file with a reader
 of its own.
 
