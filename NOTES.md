@@ -1,20 +1,7 @@
 # Notes
 
 ## Open questions
-- SPEC.md doesn't define the layouts or the releases. Here there are three of each: release N writes
-  layout N, and reads layouts 1 to N. A record has to fit in one page, and older layouts take smaller ones.
-- Should a downgrade stop newer releases from converting pages again? Here it doesn't. Any later
-  edit by a newer release blocks the rollback again, so downgrade last.
-- Does a file "contain" a page that a committed journal has replaced? Here it doesn't. After a kill
-  in a downgrade's last commit, the older release is let in, and takes those pages from the journal.
-- Must a whole page that's sealed, but out of date, be noticed? A disk that drops a write leaves one.
-  Here it's noticed only if it contradicts a count or the tree's shape, which `get` mostly doesn't
-  compare. Otherwise its old records are read, and `check` passes. The same goes for such a page in
-  the journal, whose CRC can't tell one sealed page from another. To notice them all, each link
-  would have to hold its page's checksum, and the journal another kind. That changes the formats.
-- Must another store's journal always be refused? Here stores have no identity, so it's applied if
-  the page file has the right size, and a header that's torn or has the right counts of commits and
-  pages. An id in the header would settle it, but that changes the format too.
+None.
 
 ## Rules that must always hold
 1. A release never opens a store that has a page in a layout it can't read, and changes nothing
@@ -25,8 +12,27 @@
 5. A commit happens completely or not at all, and one that was reported as done survives a kill or
    a power cut.
 6. A page whose bytes are damaged is reported, and never read as records.
+7. While a store is held for release N, no command of any release, killed or not, raises the number
+   of pages that release N can't read. So once release N can open it, it can while the hold stands.
+8. A store held for release N has no record too large for it, so `downgrade N` is never refused for one.
+9. Only `hold` and `unhold` change the hold. After a kill in either, it's the old one or the new
+   one, with every record kept and every count exact.
 
 ## Other rules
+- There are three layouts and three releases, with the limits in README.md. Release N reads layouts
+  1 to N. It writes layout N, or the held release's if that's older, and applies that layout's limit.
+- A downgrade sets no hold. Without one, any later edit by a newer release blocks the rollback again.
+- A page that a committed journal has replaced is no longer in the store. So after a kill in a
+  downgrade's last commit, the older release is let in, and takes those pages from the journal.
+- A sealed but out-of-date page, and another store's journal, need be noticed only as far as
+  README.md says.
+- `hold` and `unhold` each make one commit, even if the hold is already as they'd leave it.
+- A refusal of a large record names the hold only if it's for a release older than the one that's running.
+- Under a hold, a delete still joins a mostly empty page with its neighbor, and so converts both.
+- A record that's too large for the hold is damage. It can be read, replaced or deleted, but an edit
+  that would write it to a page again is refused. A hold for a release above 3 is damage too.
+- A build from before there were holds couldn't obey one, and refuses a held store as a later
+  release's. It opens the store again after `unhold`.
 - A store is its whole folder. To copy one, stop its writers, and take `journal` along if it's there.
   A kill may also leave `journal.new`, which is never read, and which the next commit removes.
 - The journal gets the page file's owner and permissions, as far as the writer may give them.
