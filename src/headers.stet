@@ -1,19 +1,22 @@
 // Page 0, which every release can read. Numbers are little-endian.
 //
-//   0   "PAGEROLL"
-//   8   how many commits have been made (8 bytes)
-//   16  how many records there are (8 bytes)
-//   24  how many pages the file has, the root's page, and the first free page (4 bytes each)
-//   36  how many pages use layout 1, layout 2 and so on (4 bytes each), up to the seal
+//   0     "PAGEROLL"
+//   8     how many commits have been made (8 bytes)
+//   16    how many records there are (8 bytes)
+//   24    how many pages the file has, the root's page, and the first free page (4 bytes each)
+//   36    how many pages use layout 1, layout 2 and so on (4 bytes each), up to the hold
+//   4084  the release that the store is held for, or 0 (4 bytes)
 //
 // The counts have room for layouts that don't exist yet, so that today's releases will know to
-// refuse a store that uses one.
+// refuse a store that uses one. A build from before there were holds takes the hold for one more
+// count, and so refuses a store whose hold it wouldn't obey.
 import ./census { Census }
-import ./layouts { Layout, page_size }
+import ./layouts { Layout, Release, page_size }
 import ./seals { Damaged, PageId, body_size, damaged_page, is_sealed, link_from }
 
 const magic = "PAGEROLL"
 const counts_at = 36
+const hold_at = body_size - 4
 
 // A store with no records has no root, and so no page that any release would be unable to read.
 pub data Header {
@@ -23,6 +26,7 @@ pub data Header {
   root: PageId? = none,
   first_free: PageId? = none,
   census: Census = Census.new(),
+  hold: Release? = none,
 }
 
 // The store has pages in a layout that's newer than any release here.
@@ -30,7 +34,7 @@ pub data LaterLayout { number: Int }
 
 pub fn Header.free_pages(self) -> Int { Int(@page_count) - 1 - @census.total() }
 
-// A header reads back with the same counts.
+// A header reads back with the same counts and the same hold.
 pub proof fn reads_back(header: Header) {
   require adds_up(header)
   claim if encode(header) returns image { decode(image) == header }
@@ -48,7 +52,8 @@ spec fn spells(body: [u8], header: Header) -> Bool {
     and body.load_le32(36) == header.census.count(:wide)
     and body.load_le32(40) == header.census.count(:narrow)
     and body.load_le32(44) == header.census.count(:packed)
-    and every at in 48..body_size { body[at] == 0 }
+    and every at in 48..hold_at { body[at] == 0 }
+    and body.load_le32(hold_at) == (header.hold else 0)
 }
 
 pub fn encode(header: Header) -> List<u8> {
@@ -61,6 +66,8 @@ pub fn encode(header: Header) -> List<u8> {
   body.put_le32(header.root else 0)
   body.put_le32(header.first_free else 0)
   for layout in Layout.all { body.put_le32(u32(header.census.count(layout))) }
+  body.grow_to(hold_at, 0)
+  body.put_le32(u32(header.hold else 0))
   seals.seal(0, body)
 }
 
@@ -79,7 +86,7 @@ pub fn decode(image: [u8]) -> Header {
 
   if not image.starts_with(magic) { fail Damaged { problem: "it doesn't start with a header" } }
   body = seals.unseal(0, image)
-  for number in Layout.all.size + 1..=(body_size - counts_at) / 4 {
+  for number in Layout.all.size + 1..=(hold_at - counts_at) / 4 {
     if count_in(body, number) > 0 { fail LaterLayout { number } }
   }
 
@@ -90,6 +97,7 @@ pub fn decode(image: [u8]) -> Header {
     root: link_from(body.load_le32(28)),
     first_free: link_from(body.load_le32(32)),
     census: Census.of(count_in(body, 1), count_in(body, 2), count_in(body, 3)),
+    hold: hold_in(body),
   }
 
   if not adds_up(header) { fail impossible() }
@@ -106,6 +114,12 @@ pub fn commits_and_pages_in(image: [u8]) -> (Size, u32) {
 
 fn count_in(body: [u8], layout_number: Int) -> Size {
   Int(body.load_le32(counts_at + 4 * (layout_number - 1)))
+}
+
+fn hold_in(body: [u8]) -> Release? {
+  number = Int(body.load_le32(hold_at))
+  if number == 0 { return none }
+  some(Release.of(number) else fail damaged_page(0, "has a hold for an unknown release"))
 }
 
 // Whether the counts and the links agree. A store whose header fails this can't be opened.

@@ -25,7 +25,22 @@ test "a header, worked by hand" {
 
 test "a count for a layout of the future is noticed" {
   expect decode(with_byte(48, 1)) fails LaterLayout { number: 4 }
-  expect decode(with_byte(body_size - 1, 1)) fails LaterLayout { number: 1013 }
+  expect decode(with_byte(4083, 1)) fails LaterLayout { number: 1012 }
+}
+
+test "a hold is in the last four bytes before the seal, which are zeros if there's none" {
+  expect encode(sample())[48..body_size].all(byte => byte == 0)
+
+  release = each(1..=3)
+  held = Header { ..sample(), hold: release }
+  expect encode(held) == with_byte(4084, u8(release)) and decode(encode(held)) == held
+}
+
+test "a hold for an unknown release is refused" {
+  (at, byte) = each<(Size, u8)>((4084, 4), (body_size - 1, 1))
+  expect decode(with_byte(at, byte)) fails Damaged {
+    problem: "page 0 has a hold for an unknown release",
+  }
 }
 
 test "a header that contradicts itself is refused" {
