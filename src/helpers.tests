@@ -2,6 +2,7 @@
 import ./layouts { Release }
 import ./page_file
 import ./pager { Pager }
+import ./rollback
 import ./walk
 
 pub type Records = List<(List<u8>, List<u8>)>
@@ -16,6 +17,11 @@ pub fn edit_as<E>(release: Release, change: fn(edit Pager) fails E) {
   var store = pager.open("db", release, :writing)
   change(edit store)
   store.commit()
+}
+
+// Returns how many pages are still to convert.
+pub fn hold_for(target: Release) -> ignorable Size {
+  rollback.hold(pager.open("db", 3, :writing), target)
 }
 
 pub fn records_in(store: Pager) -> Records {

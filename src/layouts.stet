@@ -37,6 +37,11 @@ pub table written_by(release: Release) -> Layout {
   else => :packed
 }
 
+// A release writes the older of its own layout and that of the release that the store is held for.
+pub fn written_under(hold: Release?, release: Release) -> Layout {
+  written_by(min(release, hold else release))
+}
+
 pub fn can_read(release: Release, layout: Layout) -> Bool { layout.number <= release }
 
 // A release can read its own pages, and no older release can.

@@ -4,7 +4,7 @@ import io
 import ./census { Census }
 import ./fuse { Fuse }
 import ./headers { Header }
-import ./layouts { Layout, Release, can_read, written_by }
+import ./layouts { Layout, Release, can_read, written_under }
 import ./nodes { Node }
 import ./page_file { Access, PageFile }
 import ./pages { Page, is_image_of }
@@ -107,14 +107,14 @@ pub fn open(folder: Path, release: Release, access: Access, fuse: Fuse = Fuse(no
   header = file.header
   if not header.census.admits(release) { fail Unreadable { release, census: header.census } }
   if access is :writing { file.recover() }
-  Pager { file, release, write_layout: written_by(release), header }
+  Pager { file, release, write_layout: written_under(header.hold, release), header }
 }
 
-// Has the pages that are written from now on use an older release's layout.
+// Has the pages that are written from now on use the layout that an older release would write.
 pub fn Pager.write_as(edit self, older: Release) {
   require older <= @release
 
-  @write_layout = written_by(older)
+  @write_layout = written_under(@header.hold, older)
 }
 
 pub fn Pager.changed_pages(self) -> Size { @changed.size }
@@ -331,4 +331,12 @@ pub fn Pager.commit(edit self) {
   @file.commit(@header, journal)
   @changed.clear()
   @trim_cache()
+}
+
+// Saves a hold, or the lack of one, in a commit of the header alone. This closes the store, so that
+// the hold never changes under an open one.
+pub fn Pager.commit_hold(take self, hold: Release?) {
+  require @changed_pages() == 0
+
+  @file.commit(Header { ..@header, hold }, @file.new_journal())
 }

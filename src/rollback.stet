@@ -1,5 +1,6 @@
-// Says what keeps an older release from opening a store, and converts those pages back.
-import ./layouts { Layout, Release, can_read, written_by }
+// Says what keeps an older release from opening a store, converts those pages back, and holds a
+// store so that it gets no more of them.
+import ./layouts { Layout, Release, can_read, written_by, written_under }
 import ./nodes { Node }
 import ./pager { Pager }
 import ./seals { Damaged, damaged_page }
@@ -14,7 +15,7 @@ pub const batch_pages = 2048
 pub data Misfit { key: List<u8>, size: Size }
 
 // `pages` are those that the older release can't read, and `overfull` is how many of those have
-// more in them than a page of its layout holds.
+// more in them than a page holds in the layout that a downgrade would write.
 pub data Blockers { pages: Size = 0, overfull: Size = 0, misfits: List<Misfit> = [] }
 
 pub data Refused { misfits: List<Misfit> }
@@ -27,7 +28,7 @@ pub fn blockers(store: Pager, target: Release) -> Blockers {
 
   walk.each_page(store, (_, layout, node) => if not can_read(target, layout) {
     found.pages += 1
-    if not node.fits(written_by(target)) { found.overfull += 1 }
+    if not node.fits(written_under(store.header.hold, target)) { found.overfull += 1 }
     if node.is_leaf() { found.misfits.append(misfits_in(node, written_by(target))) }
   })
 
@@ -104,3 +105,14 @@ pub fn downgrade(edit store: Pager, target: Release, batch: Size = batch_pages) 
   store.commit()
   found.pages
 }
+
+// Holds the store for the target, and returns how many pages that release can't read yet.
+pub fn hold(take store: Pager, target: Release) -> Size {
+  found = blockers(store, target)
+  if not found.misfits.is_empty() { fail Refused { misfits: found.misfits } }
+
+  store.commit_hold(target)
+  found.pages
+}
+
+pub fn unhold(take store: Pager) { store.commit_hold(none) }
