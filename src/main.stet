@@ -45,6 +45,8 @@ type Command =
   | status  // print the count for each layout, and which releases can open the store
   | blockers(target: Release)  // say what blocks a rollback to release TARGET
   | downgrade(target: Release)  // convert the pages that release TARGET can't read
+  | hold(target: Release)  // have every release write only what release TARGET can read
+  | unhold  // remove the hold
   | check  // read every page, and compare it with the counts
 
 Options is cli.Cli {
@@ -91,6 +93,11 @@ fn run(session: Session, command: Command) -> Exit {
       if found.pages > 0 { return :answer_no }
     }
     :downgrade(target) => return downgrade(session, target)
+    :hold(target) => return hold(session, target)
+    :unhold => {
+      rollback.unhold(session.open(:writing))
+      io.write_stdout("no hold\n")
+    }
     :check => {
       audit(session.open(:reading))
       io.write_stdout("every page is sound, and the counts are exact\n")
@@ -133,10 +140,20 @@ fn downgrade(session: Session, target: Release) -> Exit {
   var store = session.open(:writing)
   converted = rollback.downgrade(edit store, target) catch Refused(refusal) {
     io.write_stdout(reports.misfits(refusal.misfits, target))
-    return complain(:answer_no, reports.refused(refusal.misfits.size))
+    return complain(:answer_no, reports.downgrade_refused(refusal.misfits.size))
   }
 
   io.write_stdout(reports.downgraded(converted, target))
+  :done
+}
+
+fn hold(session: Session, target: Release) -> Exit {
+  to_convert = rollback.hold(session.open(:writing), target) catch Refused(refusal) {
+    io.write_stdout(reports.misfits(refusal.misfits, target))
+    return complain(:answer_no, reports.hold_refused(refusal.misfits.size))
+  }
+
+  io.write_stdout(reports.held(to_convert, target))
   :done
 }
 
@@ -157,8 +174,8 @@ fn main() -> u8 {
 
   exit = run(session, options.command) catch failure {
     match failure {
-      BadRecord(problem) => complain(:bad_input, reports.bad_record(problem))
-      BadLine(line) => complain(:bad_input, reports.bad_line(line))
+      BadRecord(problem) => complain(:bad_input, reports.bad_record(problem, session.release))
+      BadLine(line) => complain(:bad_input, reports.bad_line(line, session.release))
       Unreadable(refusal) => complain(:unreadable, reports.unreadable(refusal))
       LaterLayout(later) => complain(
         :unreadable,

@@ -36,6 +36,7 @@ pub fn status(header: Header) -> Text {
     )
   }
 
+  if header.hold is some(release) { text.add("hold: release {release}\n") }
   text
 }
 
@@ -56,12 +57,24 @@ pub fn misfits(records: [Misfit], target: Release) -> Text {
   text
 }
 
-pub fn refused(misfit_count: Size) -> Text {
+pub fn downgrade_refused(misfit_count: Size) -> Text {
   "the downgrade wasn't started, because {misfit_count.with_noun("record", "records")} can't fit"
 }
 
 pub fn downgraded(converted: Size, target: Release) -> Text {
   "converted {pages(converted)}, and release {target} can open the store\n"
+}
+
+pub fn hold_refused(misfit_count: Size) -> Text {
+  "the hold wasn't set, because {misfit_count.with_noun("record", "records")} can't fit"
+}
+
+pub fn held(to_convert: Size, target: Release) -> Text {
+  if to_convert == 0 {
+    return "held for release {target}, which can open the store\n"
+  }
+
+  "held for release {target}, with {pages(to_convert)} still to convert\n"
 }
 
 pub fn unreadable(refusal: Unreadable) -> Text {
@@ -71,19 +84,23 @@ pub fn unreadable(refusal: Unreadable) -> Text {
   "release {refusal.release} can't open this store, which has {parts.join(" and ")}"
 }
 
-pub fn bad_record(problem: BadRecord) -> Text {
+pub fn bad_record(problem: BadRecord, release: Release) -> Text {
   match problem {
     :key_size(size) => "a key needs 1 to {max_key_size} bytes, and this one has {size}"
-    :too_large(size, layout) => "the record has {over_limit(size, layout)}"
+    :too_large(size, layout) if layout == written_by(release) =>
+      "the record has {over_limit(size, layout)}"
+    // Only a hold has a release put records in a layout that isn't its own.
+    :too_large(size, held) => "the record has {size} bytes, and the hold for release {held.number} "
+      + "takes at most {held.max_record_size}"
   }
 }
 
-pub fn bad_line(line: BadLine) -> Text {
+pub fn bad_line(line: BadLine, release: Release) -> Text {
   reason: Text = match line.problem {
     :not_an_edit => "expected put KEY VALUE, delete KEY or commit"
     :bad_escape => `a backslash has to start \\ or \xHH`
     :cut_short => "the script ends in the middle of this line"
-    :bad_record(problem) => bad_record(problem)
+    :bad_record(problem) => bad_record(problem, release)
   }
 
   "line {line.number}: {reason}"
