@@ -9,8 +9,9 @@ import ./walk
 pub fn audit(store: Pager) {
   header = store.header
   var seen = Set<PageId>(), found = Census.new()
-  walk.each_page(store, (id, layout, _) => {
+  walk.each_page(store, (id, layout, node) => {
     if not seen.add(id) { fail damaged_page(id, "is in the tree twice") }
+    pager.check_against_hold(id, node, header.hold)
     found.add_page(layout)
   })
 

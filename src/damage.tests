@@ -2,7 +2,8 @@
 // write leaves one, since the page's earlier version stays.
 import io
 import system { FakeDisk }
-import ./helpers { Records, edit_as, filler, records_in }
+import ./audit { audit }
+import ./helpers { Records, edit_as, filler, hold_for, records_in }
 import ./headers { Header }
 import ./nodes { Cell, Node }
 import ./page_file
@@ -70,6 +71,54 @@ test "a root that has to split at the highest level is damage" {
 
   store.set_root(page)
   expect tree.put(edit store, "aa", filler(990)) fails Damaged { .. }
+}
+
+// Makes a store that's held for release 1, whose leaves are pages 1 and 3. The first has missed the
+// write that made its record "b" small enough for that.
+fn held_with_a_large_record() {
+  page_file.create("db")
+  edit_as(3, (edit store) => {
+    tree.put(edit store, "a", "1")
+    tree.put(edit store, "b", filler(1000))
+    tree.put(edit store, "c", filler(3500))
+    tree.put(edit store, "c", "3")
+    tree.put(edit store, "d", "4")
+  })
+
+  earlier = io.read("db/pages")
+  edit_as(3, (edit store) => tree.put(edit store, "b", filler(999)))
+  hold_for(1)
+  audit(pager.open("db", 3, :reading))
+  overwrite(1, earlier[4096..][..4096])
+}
+
+const over_the_hold = "page 1 has a record of 1001 bytes, too large for the hold for release 1"
+
+test "a record that's too large for the hold is damage, until it's replaced or deleted" {
+  held_with_a_large_record()
+  expect audit(pager.open("db", 3, :reading)) fails Damaged { problem: over_the_hold }
+  expect scan().size == 4
+
+  match each(0..3) {
+    0 => edit_as(3, (edit store) => tree.put(edit store, "b", "2"))
+    1 => edit_as(3, (edit store) => { tree.remove(edit store, "b") })
+    else => rollback.unhold(pager.open("db", 3, :writing))
+  }
+
+  audit(pager.open("db", 3, :reading))
+}
+
+test "a record that's too large for the hold is never written again" {
+  held_with_a_large_record()
+  before = copy Fs.files
+  way = each(0..3)
+  expect edit_as(3, (edit store) => match way {
+    0 => tree.put(edit store, "a", "2")
+    1 => { tree.remove(edit store, "d") }  // This joins the two leaves.
+    else => { _ = rollback.downgrade(edit store, 2) }
+  }) fails Damaged { problem: over_the_hold }
+
+  expect Fs.files == before
 }
 
 type Write = split | downgrade | empty

@@ -4,7 +4,7 @@ import io
 import ./census { Census }
 import ./fuse { Fuse }
 import ./headers { Header }
-import ./layouts { Layout, Release, can_read, written_under }
+import ./layouts { Layout, Release, can_read, written_by, written_under }
 import ./nodes { Node }
 import ./page_file { Access, PageFile }
 import ./pages { Page, is_image_of }
@@ -288,6 +288,21 @@ fn Pager.note_change(edit self, id: PageId, was: Layout?, now: Layout?) {
   _ = @changed.add(id)
 }
 
+// Fails if the node has a record that's too large for the hold.
+pub fn check_against_hold(id: PageId, node: Node, hold: Release?) {
+  held = hold else return
+  if not node.is_leaf() { return }
+
+  for record in node.cells {
+    if not written_by(held).holds_record(record.key, record.value) {
+      fail damaged_page(
+        id,
+        "has a record of {record.size()} bytes, too large for the hold for release {held}",
+      )
+    }
+  }
+}
+
 pub fn Pager.commit(edit self) {
   // The journal has the bytes of each changed page and no others, and goes with the current header.
   claim before PageFile.commit(_, header, journal) {
@@ -325,7 +340,11 @@ pub fn Pager.commit(edit self) {
       }
     }
 
-    journal.add(pages.encode(id, @cache.get(id) else panic("a changed page stays cached")))
+    page = @cache.get(id) else panic("a changed page stays cached")
+
+    // A leaf that missed a write may still have a record that the hold's layout can't take.
+    if page is :tree(_, node) { check_against_hold(id, node, @header.hold) }
+    journal.add(pages.encode(id, page))
   }
 
   @file.commit(@header, journal)
