@@ -3,7 +3,8 @@
 import io
 import system { FakeDisk }
 import ./audit { audit }
-import ./helpers { Records, count_by_hand, edit_as, long_key, records_in }
+import ./census { Census }
+import ./helpers { Records, count_by_hand, edit_as, hold_for, long_key, records_in }
 import ./layouts { Layout, Release }
 import ./page_file { Unfinished }
 import ./pager
@@ -19,6 +20,8 @@ type Command =
   | put(Release, first: Few, count: Few)
   | remove(Release, first: Few, count: Few)
   | downgrade(target: Release)
+  | hold(target: Release)
+  | unhold
 
 // Each one strikes after that many changes to the disk. A dead disk fails all the later ones too.
 type Fault = no_fault | one_error(Few) | dead_disk(Few) | power_cut(Few)
@@ -54,18 +57,24 @@ fn Command.run(self, value: [u8]) {
       var store = pager.open("db", 3, :writing)
       _ = rollback.downgrade(edit store, target, batch: 2)
     }
+    :hold(target) => { hold_for(target) }
+    :unhold => rollback.unhold(pager.open("db", 3, :writing))
   }
 }
 
-fn Command.outcome(self, before: Records, value: [u8]) -> Records {
-  var model = Map.of_pairs(before)
+data Contents { records: Records = [], hold: Release? = none }
+
+fn Command.outcome(self, before: Contents, value: [u8]) -> Contents {
+  var model = Map.of_pairs(before.records), hold = before.hold
   match self {
     :put(_, first, count) => for key in keys(first, count) { model[key] = copy value }
     :remove(_, first, count) => for key in keys(first, count) { _ = model.swap_remove(key) }
     :downgrade(_) => {}
+    :hold(target) => hold = target
+    :unhold => hold = none
   }
 
-  model.keys().sorted().map(key => (key, model[key]))
+  Contents { records: model.keys().sorted().map(key => (key, model[key])), hold }
 }
 
 // Returns whether the command reported success.
@@ -101,8 +110,8 @@ fn Step.take(self, value: [u8]) -> Bool {
   is_done
 }
 
-// Checks the counts, and returns the records.
-fn checked_records() -> Records {
+// Checks the counts, and returns the records and the hold.
+fn checked_contents() -> Contents {
   store = pager.open("db", 3, :reading)
   audit(store)
   if not io.exists("db/journal") {
@@ -110,8 +119,10 @@ fn checked_records() -> Records {
     expect counts == count_by_hand(io.read("db/pages"))
   }
 
-  records_in(store)
+  Contents { records: records_in(store), hold: store.header.hold }
 }
+
+fn saved_census() -> Census { pager.open("db", 3, :reading).header.census }
 
 test "through any run of faults, the counts are exact and no reported commit is lost" (
   steps: Steps,
@@ -119,14 +130,18 @@ test "through any run of faults, the counts are exact and no reported commit is 
   page_file.create("db")
   Disk.garbles_torn_writes = true
 
-  // These are the records as of the last success, and as each failure since may have left them.
-  var records = Records(), possible: List<Records> = [records]
+  // These are the contents as of the last success, and as each failure since may have left them.
+  var contents = Contents {}, possible: List<Contents> = [contents]
   for at, step in steps {
     value = List.filled(400, u8(at))
-    outcome = step.command.outcome(records, value)
+    outcome = step.command.outcome(contents, value)
+    before = saved_census()
     if step.take(value) { possible.clear() }
     possible.push(outcome)
-    records = checked_records()
-    expect possible.has(records)
+    contents = checked_contents()
+    expect possible.has(contents)
+    if contents.hold is some(held) {
+      expect saved_census().unreadable_pages(held) <= before.unreadable_pages(held)
+    }
   }
 }

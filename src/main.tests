@@ -369,3 +369,18 @@ test "two commands at once act as if one ran after the other" with scenarios {
   second = each("-r 2 db put a 2", "db downgrade 1", "-r 1 db check")
   with_mixed_store(() => check_concurrent(first, second, reads: state))
 }
+
+test "whatever fails in a held store, the state is the old one or the new one" with scenarios {
+  set_time_limit(120s)
+  command = each("db hold 2", "db unhold", "db put more0100 2")
+  with_mixed_store(() => {
+    _ = output("db hold 1")
+    check_all_or_nothing(command, reads: state)
+  })
+}
+
+test "a hold and another command at once act as if one ran after the other" with scenarios {
+  set_time_limit(120s)
+  other = each("db put a 1", "db put a {"v".repeat(1000)}", "db downgrade 2", "db unhold")
+  with_mixed_store(() => check_concurrent("db hold 1", other, reads: state))
+}

@@ -1,4 +1,4 @@
-// Runs generated histories of edits and downgrades, by any release, beside a plain Map.
+// Runs generated histories of edits, downgrades and holds, by any release, beside a plain Map.
 import io
 import system { FakeDisk }
 import ./audit { audit }
@@ -6,7 +6,7 @@ import ./helpers { count_by_hand, edit_as, long_key, records_in }
 import ./layouts { Layout, Release }
 import ./page_file
 import ./pager { Unreadable }
-import ./rollback { Refused }
+import ./rollback { Misfit, Refused }
 import ./tree
 
 with Fs, Disk, FileInfo, FileControl = FakeDisk.new()
@@ -26,7 +26,13 @@ table Weight | bytes: Size {
 data Run { first: u8, count: RunSize, is_long: Bool }
 type RunSize = Int where 1 <= it <= 60
 
-type Step = put(Release, Run, Weight) | remove(Release, Run) | downgrade(target: Release)
+type Step =
+  | put(Release, Run, Weight)
+  | remove(Release, Run)
+  | downgrade(target: Release)
+  | hold(Release, target: Release)
+  | unhold(Release)
+
 type Steps = List<Step> where it.size <= 14
 type Model = Map<List<u8>, List<u8>>
 
@@ -45,7 +51,14 @@ fn oldest_safe_release() -> Release {
   (count_by_hand(io.read("db/pages")).find_last_where(count => count > 0) else 0) + 1
 }
 
-fn take_step(edit model: Model, step: Step, stamp: u8) {
+// Counts the pages that the release can't read, going by the file's bytes.
+fn newer_pages(release: Release) -> Int { count_by_hand(io.read("db/pages"))[release..].sum() }
+
+fn open_from(wanted: Release) -> pager.Pager {
+  pager.open("db", max(wanted, oldest_safe_release()), :writing)
+}
+
+fn take_step(edit model: Model, edit hold: Release?, step: Step, stamp: u8) {
   match step {
     :put(wanted, run, weight) => {
       release = max(wanted, oldest_safe_release())
@@ -53,7 +66,8 @@ fn take_step(edit model: Model, step: Step, stamp: u8) {
         release,
         (edit store) => for key in run.keys() {
           value = List.filled(max(weight.bytes - key.size, 0), stamp)
-          if weight.bytes > record_limits[release - 1] {
+          if weight.bytes > record_limits[release - 1]
+              or (hold is some(held) and weight.bytes > record_limits[held - 1]) {
             expect tree.put(edit store, key, value) fails :too_large(_, _)
           } else {
             tree.put(edit store, key, value)
@@ -69,17 +83,42 @@ fn take_step(edit model: Model, step: Step, stamp: u8) {
       },
     )
     :downgrade(target) => check_downgrade(model, target)
+    :hold(wanted, target) => if check_hold(model, wanted, target) { hold = target }
+    :unhold(wanted) => {
+      rollback.unhold(open_from(wanted))
+      hold = none
+    }
   }
 }
 
+fn misfits(model: Model, target: Release) -> List<Misfit> {
+  model.keys()
+    .sorted()
+    .map(key => Misfit { key, size: key.size + model[key].size })
+    .filter(record => record.size > record_limits[target - 1])
+}
+
+// Returns whether the hold was set.
+fn check_hold(model: Model, wanted: Release, target: Release) -> Bool {
+  too_large = misfits(model, target)
+  before = io.read("db/pages")
+  to_convert = rollback.hold(open_from(wanted), target) catch Refused(refusal) {
+    expect not too_large.is_empty() and refusal.misfits == too_large
+    expect io.read("db/pages") == before
+    return false
+  }
+
+  expect too_large.is_empty() and to_convert == newer_pages(target)
+  expect io.read("db/pages")[4096..] == before[4096..]
+  true
+}
+
 fn check_downgrade(model: Model, target: Release) {
-  too_large =
-    model.keys().sorted().filter(key => key.size + model[key].size > record_limits[target - 1])
+  too_large = misfits(model, target)
   before = io.read("db/pages")
   var store = pager.open("db", 3, :writing)
   _ = rollback.downgrade(edit store, target, batch: 20) catch Refused(refusal) {
-    expect not too_large.is_empty() and refusal.misfits.map(misfit => misfit.key) == too_large
-    expect refusal.misfits.all(misfit => misfit.size == misfit.key.size + model[misfit.key].size)
+    expect not too_large.is_empty() and refusal.misfits == too_large
     expect io.read("db/pages") == before
     return
   }
@@ -87,7 +126,7 @@ fn check_downgrade(model: Model, target: Release) {
   expect too_large.is_empty() and oldest_safe_release() <= target
 }
 
-fn check_store(model: Model) {
+fn check_store(model: Model, hold: Release?) {
   oldest = oldest_safe_release()
   for release in 1..oldest {
     expect pager.open("db", release, :reading) fails Unreadable { .. }
@@ -95,6 +134,8 @@ fn check_store(model: Model) {
 
   var store = pager.open("db", oldest, :reading)
   audit(store)
+  expect store.header.hold == hold
+  if hold is some(held) { expect misfits(model, held).is_empty() }
   counts = Layout.all.map(layout => Int(store.header.census.count(layout)))
   expect counts == count_by_hand(io.read("db/pages"))
   expect records_in(store) == model.keys().sorted().map(key => (key, model[key]))
@@ -103,15 +144,29 @@ fn check_store(model: Model) {
 
 fn check_history(steps: [Step]) {
   page_file.create("db")
-  var model = Model()
+  var model = Model(), hold: Release? = none
   for at, step in steps {
-    take_step(edit model, step, u8(at))
-    check_store(model)
+    before = count_by_hand(io.read("db/pages"))
+    take_step(edit model, edit hold, step, u8(at))
+    check_store(model, hold)
+    if hold is some(held) { expect newer_pages(held) <= before[held..].sum() }
   }
 }
 
 test "a store agrees with a plain Map, and with a count of its file's pages" (steps: Steps) {
   check_history(steps)
+}
+
+// Generated histories seldom hold a store that has many newer pages.
+test "so does a store of newer pages that has been held" (target: Release, steps: Steps) {
+  check_history(
+    [
+      :put(2, Run { first: 0, count: 60, is_long: false }, :light),
+      :put(3, Run { first: 0, count: 60, is_long: true }, :full_1),
+      :put(3, Run { first: 60, count: 60, is_long: true }, :bare),
+      :hold(3, target),
+    ] + steps
+  )
 }
 
 // Generated histories seldom get a large downgrade through, since one large record blocks it.
