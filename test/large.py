@@ -119,3 +119,27 @@ for turn in range(3):
 run("downgrade", "1")
 assert check_store() == model
 assert run("-r", "1", "scan") == b"".join(b"%s %s\n" % record for record in sorted(model.items()))
+
+# A trial of release 3, on a store that starts with every page in layout 3 again.
+run("run", script=puts(model))
+newer = read_file()[0][2]
+assert run("hold", "1") == b"held for release 1, with %d pages still to convert\n" % newer
+for turn in range(4):
+    edits = {key: b"%d" % turn * 300 for key in rng.sample(keys, 1000)}
+    kill_while_writing(["run"], puts(edits), 0.005 * turn)
+    records = check_store()
+    if records != model:
+        model.update(edits)
+    assert records == model
+
+    counts = read_file()[0]
+    assert counts[1] == 0 and counts[2] <= newer, (counts, newer)
+    newer = counts[2]
+
+run("downgrade", "2")
+run("put", "photo", "p" * 996, expect=2)
+run("run", script=b"".join(b"delete %s\n" % key for key in keys[::2]))
+for key in keys[::2]:
+    del model[key]
+assert check_store() == model
+assert run("-r", "1", "status").endswith(b"hold: release 1\n")
