@@ -39,6 +39,8 @@ pub table written_by(release: Release) -> Layout {
 
 // A release writes the older of its own layout and that of the release that the store is held for.
 pub fn written_under(hold: Release?, release: Release) -> Layout {
+  claim result.number == if hold is some(held) and held < release { held } else { release }
+
   written_by(min(release, hold else release))
 }
 

@@ -27,6 +27,10 @@ claim never uses files except [page_file.create, pager.open, PageFile.read, Page
 // An edit that failed halfway is never committed.
 claim before Pager.commit(_) { tree.put never failed and tree.remove never failed }
 
+// Every commit obeys the hold that was saved before it, except those that set or remove one.
+claim never uses PageFile.commit except [Pager.commit, Pager.commit_hold]
+claim never uses Pager.commit_hold except [rollback.hold, rollback.unhold]
+
 // Keeps records in a tree of pages, and says when an older release can safely open them.
 data Options {
   store: cli.File,                    // the store's folder
@@ -72,6 +76,8 @@ fn Session.open(self, access: Access) -> Pager {
 }
 
 fn run(session: Session, command: Command) -> Exit {
+  claim if command is not :hold(_) and command is not :unhold { Pager.commit_hold never called }
+
   match command {
     :create => page_file.create(session.folder)
     :put(key, value) => change(session, (edit store) => tree.put(edit store, raw(key), raw(value)))

@@ -205,7 +205,9 @@ pub fn PageFile.commit(edit self, header: Header, take journal: Journal) {
 
   // No commit locks the next run out: the header that it saves is one that `open` accepts.
   claim before save(saved, _) {
-    saved.image(0) is some(image) and headers.decode(image).census == header.census
+    saved.image(0) is some(image)
+      and headers.decode(image).census == header.census
+      and headers.decode(image).hold == header.hold
   }
 
   claim before apply(applied, _, _, _) {

@@ -24,6 +24,10 @@ pub type Pager {
   // No release has a store open that counts a page which it can't read.
   claim @header.census.admits(@release)
   claim can_read(@release, @write_layout)
+  // The hold is the saved one, and its release can read every page that's written. So no change
+  // since the last commit has added to the pages that it can't read.
+  claim obeys_hold(@file.header, @header)
+  claim if @header.hold is some(held) { can_read(held, @write_layout) }
   claim every id in @changed { @cache.has(id) }
   claim every id, _ in @cache { id < @header.page_count }
   // Whatever pages the file holds, counts that were exact for them stay exact through any change.
@@ -34,6 +38,23 @@ pub type Pager {
       }
     }
   }
+
+// Whether the hold is as it was, and its release has no more pages that it can't read.
+pub spec fn obeys_hold(before: Header, after: Header) -> Bool {
+  after.hold == before.hold
+    and if before.hold is some(held) {
+      every layout: Layout {
+        can_read(held, layout) or after.census.count(layout) <= before.census.count(layout)
+      }
+    }
+}
+
+// So once the held release can open the store, it still can after any commit that obeys the hold.
+pub proof fn a_hold_keeps_the_way_back(before: Header, after: Header, held: Release) {
+  require before.hold == held, obeys_hold(before, after)
+  claim after.census.unreadable_pages(held) <= before.census.unreadable_pages(held)
+  claim if before.census.admits(held) { after.census.admits(held) }
+}
 
 // Claims can't read the file, so they're about any list of pages, `file`, that it might hold. This
 // says that each page which has been read was the one in that list.
@@ -88,6 +109,10 @@ pub data OutOfPages {}
 pub fn open(folder: Path, release: Release, access: Access, fuse: Fuse = Fuse(none)) -> Pager {
   claim if succeeds { result.release == release }
   claim if succeeds {
+    result.write_layout == written_under(result.header.hold, release)
+  }
+
+  claim if succeeds {
     any page_file.open returned file { result.header == file.header }
   }
 
@@ -113,6 +138,7 @@ pub fn open(folder: Path, release: Release, access: Access, fuse: Fuse = Fuse(no
 // Has the pages that are written from now on use the layout that an older release would write.
 pub fn Pager.write_as(edit self, older: Release) {
   require older <= @release
+  claim @write_layout == written_under(@header.hold, older)
 
   @write_layout = written_under(@header.hold, older)
 }
@@ -288,8 +314,18 @@ fn Pager.note_change(edit self, id: PageId, was: Layout?, now: Layout?) {
   _ = @changed.add(id)
 }
 
+spec fn is_within_hold(node: Node, hold: Release?) -> Bool {
+  if hold is some(held) and node.level == 0 {
+    every record in node.cells {
+      record.key.size + record.value.size <= written_by(held).max_record_size
+    }
+  }
+}
+
 // Fails if the node has a record that's too large for the hold.
 pub fn check_against_hold(id: PageId, node: Node, hold: Release?) {
+  claim succeeds == is_within_hold(node, hold)
+
   held = hold else return
   if not node.is_leaf() { return }
 
@@ -315,6 +351,13 @@ pub fn Pager.commit(edit self) {
     }
   }
 
+  // It obeys the saved hold, and writes no record that's too large for that.
+  claim before PageFile.commit(file, header, _) {
+    obeys_hold(file.header, header) and every id in old @changed {
+      if (old @cache)[id] is :tree(_, node) { is_within_hold(node, header.hold) }
+    }
+  }
+
   claim if succeeds and not (old @changed).is_empty() { PageFile.commit returned _ }
 
   // The store then has the same pages and counts, over a file that holds those pages.
@@ -332,6 +375,12 @@ pub fn Pager.commit(edit self) {
   var journal = @file.new_journal()
   for id in @changed {
     invariant journal.old_page_count() == @file.header.page_count
+    invariant every other in @changed {
+      if not _rest.has(other) and @cache[other] is :tree(_, node) {
+        is_within_hold(node, @header.hold)
+      }
+    }
+
     invariant every other: PageId {
       if @changed.has(other) and not _rest.has(other) {
         journal.image(other) is some(image) and pages.is_image_of(image, other, @cache[other])
@@ -357,5 +406,15 @@ pub fn Pager.commit(edit self) {
 pub fn Pager.commit_hold(take self, hold: Release?) {
   require @changed_pages() == 0
 
-  @file.commit(Header { ..@header, hold }, @file.new_journal())
+  // It makes one commit, which has no page, and the same header but for the hold.
+  claim before PageFile.commit(_, saved, journal) {
+    saved == Header { ..old @header, hold } and every id: PageId { journal.image(id) is none }
+  }
+
+  claim PageFile.commit.calls.size == 1
+  claim if succeeds { PageFile.commit returned _ }
+
+  header = Header { ..@header, hold }
+  var file = take @file
+  file.commit(header, file.new_journal())
 }

@@ -108,6 +108,23 @@ pub fn downgrade(edit store: Pager, target: Release, batch: Size = batch_pages) 
 
 // Holds the store for the target, and returns how many pages that release can't read yet.
 pub fn hold(take store: Pager, target: Release) -> Size {
+  // The hold isn't saved unless a search has found no record that's too large for it.
+  claim before Pager.commit_hold(_, saved) {
+    saved == target
+      and any blockers(_, release) returned found { release == target and found.misfits.is_empty() }
+  }
+
+  claim if succeeds { Pager.commit_hold returned _ }
+
+  // A refusal names just what the search found, and leaves the earlier hold.
+  claim if fails Refused(refusal) {
+    Pager.commit_hold never called
+      and not refusal.misfits.is_empty()
+      and any blockers(_, release) returned found {
+        release == target and found.misfits == refusal.misfits
+      }
+  }
+
   found = blockers(store, target)
   if not found.misfits.is_empty() { fail Refused { misfits: found.misfits } }
 
@@ -115,4 +132,9 @@ pub fn hold(take store: Pager, target: Release) -> Size {
   found.pages
 }
 
-pub fn unhold(take store: Pager) { store.commit_hold(none) }
+pub fn unhold(take store: Pager) {
+  claim before Pager.commit_hold(_, saved) { saved is none }
+  claim if succeeds { Pager.commit_hold returned _ }
+
+  store.commit_hold(none)
+}

@@ -3,7 +3,7 @@
 // A branch's first cell has the same key as its parent's cell for it, which is empty on the tree's
 // left edge. So branches split and join just as leaves do.
 import ./children { Cause, misplaced, rebuild }
-import ./layouts { Layout, Release, can_read, max_key_size }
+import ./layouts { Layout, Release, can_read, max_key_size, written_by }
 import ./nodes { Cell, Node }
 import ./pager { Pager, was_read_from }
 import ./pages { Page, child_cell, child_of }
@@ -72,6 +72,9 @@ pub fn get(edit store: Pager, key: [u8]) -> List<u8>? {
 
 pub fn put(edit store: Pager, key: [u8], value: [u8]) {
   claim if succeeds { changes_only(key, old store, store) }
+  claim if succeeds and old store.header.hold is some(held) {
+    key.size + value.size <= written_by(held).max_record_size
+  }
 
   layout = store.write_layout
   check_record(key, value, layout)
