@@ -28,7 +28,8 @@ None.
   README.md says.
 - `hold` and `unhold` each make one commit, even if the hold is already as they'd leave it.
 - A refusal of a large record names the hold only if it's for a release older than the one that's running.
-- Under a hold, a delete still joins a mostly empty page with its neighbor, and so converts both.
+- Under a hold, a page that a delete leaves mostly empty is still joined with its neighbor, which
+  converts that too. A newer branch that the delete hasn't changed is left alone, however empty.
 - A record that's too large for the hold is damage. It can be read, replaced or deleted, but an edit
   that would write it to a page again is refused. A hold for a release above 3 is damage too.
 - A build from before there were holds couldn't obey one, and refuses a held store as a later

@@ -93,6 +93,17 @@ test "an edit converts back only the page that it writes" {
   expect counts() == [2, 0, 9]
 }
 
+// Layout 3 stores these keys' prefix once, so a branch with many children can be mostly empty.
+test "a delete that changes only a leaf leaves the newer branches above it alone" {
+  page_file.create("db")
+  edit_as(3, (edit store) => for i in 0..200 { tree.put(edit store, long_key(i), filler(740)) })
+  packed_pages = hold_for(1)
+
+  // Each leaf has five records, and four of them fit layout 1.
+  edit_as(3, (edit store) => { tree.remove(edit store, long_key(each(10, 150))) })
+  expect counts() == [1, 0, packed_pages - 1]
+}
+
 test "any edit can turn one newer leaf into a tree of three levels" {
   page_file.create("db")
   edit_as(3, (edit store) => for i in 0..600 { tree.put(edit store, long_key(i), []) })

@@ -193,7 +193,7 @@ fn settle(edit store: Pager, route: Route, cause: Cause) {
 
     if is_overfull(edit store, page) {
       rebuild(edit store, step.page, step.index, 1, cause)
-    } else if cause is :shrank and is_sparse(edit store, page) {
+    } else if cause is :shrank and should_join(edit store, page) {
       child_count = store.with_node(step.page, node => node.cells.size)
       if child_count >= 2 {
         rebuild(edit store, step.page, min(step.index, child_count - 2), 2, cause)
@@ -253,13 +253,16 @@ fn drop_if_needless(edit store: Pager, root: PageId) -> Bool {
   true
 }
 
-fn is_sparse(edit store: Pager, page: PageId) -> Bool {
+// Whether the page is mostly empty. If it's also newer than a hold allows, the removal hasn't
+// changed it, so it's left alone.
+fn should_join(edit store: Pager, page: PageId) -> Bool {
   claim if succeeds {
     store.header.root == old store.header.root and loses_nothing(old store, store)
   }
 
   layout = store.layout_of(page)
-  store.with_node(page, node => node.is_sparse(layout))
+  layout.number <= store.write_layout.number
+    and store.with_node(page, node => node.is_sparse(layout))
 }
 
 fn is_overfull(edit store: Pager, page: PageId) -> Bool {
