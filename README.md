@@ -2,7 +2,8 @@
 
 A tree store whose pages can be in any of three layouts at once. It converts a page in place when
 it's written, counts how many use each layout, and so knows exactly when an older release can open
-it. A downgrade converts pages back, and splits those that no longer fit.
+it. A downgrade converts pages back, and splits those that no longer fit. A hold keeps the way back
+open while a newer release is tried.
 
 Build it with `stet build -o pagestore`, and put it on your PATH.
 
@@ -37,6 +38,34 @@ Build it with `stet build -o pagestore`, and put it on your PATH.
 
 That kill tore a page, but the commit was already in the journal, so the downgrade stands.
 
+## A trial under a hold
+
+    $ pagestore trial create
+    $ pagestore --release 1 trial put ann hello
+    $ pagestore trial hold 1
+    held for release 1, which can open the store
+    $ pagestore --release 3 trial put bo 'hi there'
+    $ pagestore --release 3 trial put photo "$(printf '%01500d' 0)"
+    pagestore: the record has 1505 bytes, and the hold for release 1 takes at most 1000
+    $ pagestore --release 3 trial status
+    records: 2
+    layout 1: 1 page
+    layout 2: 0 pages
+    layout 3: 0 pages
+    free: 0 pages
+    release 1: can open it
+    release 2: can open it
+    release 3: can open it
+    hold: release 1
+    $ pagestore --release 1 trial scan
+    ann hello
+    bo hi there
+    $ pagestore --release 1 trial unhold
+    no hold
+
+Release 3 wrote layout 1, so the return to release 1 took no downgrade. If `hold` says that there
+are pages still to convert, edits convert those that they change, and `downgrade` does the rest.
+
 ## Commands
 
 `pagestore [--release N] [--kill-at STEP] STORE COMMAND`, where STORE is a folder.
@@ -47,19 +76,24 @@ That kill tore a page, but the commit was already in the journal, so the downgra
 | `put KEY VALUE`, `get KEY`, `delete KEY` | Writes, prints or removes one record |
 | `run` | Makes the edits on standard input, whose lines are `put KEY VALUE`, `delete KEY` and `commit` |
 | `scan` | Prints every record, in the order of their keys' bytes |
-| `status` | Prints the count for each layout, and which releases can open the store. It reads no tree page |
+| `status` | Prints the count for each layout, which releases can open the store, and any hold. It reads no tree page |
 | `blockers N` | Counts the pages that release N can't read, and names the records that are too large for it |
 | `downgrade N` | Converts those pages, or names those records and refuses. If it's killed, run it again |
-| `check` | Reads every page, and compares it with the counts |
+| `hold N` | Holds the store for release N, in place of any earlier hold, or names the records that are too large for it and refuses. It converts nothing |
+| `unhold` | Removes the hold, if there is one |
+| `check` | Reads every page, and compares it with the counts and the hold |
 
 - `--release` is 3 unless you say otherwise. Release N writes layout N, and reads layouts 1 to N.
+- Under a hold, an edit or a downgrade writes the held release's layout if that's older than the one
+  it would have written, and that layout's record limit applies. The counts alone decide who may open
+  the store, and any release that can may run `hold` or `unhold`.
 - `--kill-at` ends the program at that step of writing, counting from 1. A commit's steps are saving
   its journal, overwriting each page (which the kill leaves half written), syncing, and removing the journal.
 - Put `--` before a key or a value that might be spelled like an option, as in `put -- "$k" "$v"`.
   Otherwise `-h` prints the help, stores nothing and exits with 0.
 - In a script and in a list of keys or records, `\xHH` is a byte and `\\` is a backslash.
-- The exit code is 1 for a missing key or a blocked rollback, 2 for bad input, 3 if the release can't
-  open the store, 4 for damage, 5 for a file error, and 137 after `--kill-at`.
+- The exit code is 1 for a missing key, a blocked rollback or a refused hold, 2 for bad input, 3 if
+  the release can't open the store, 4 for damage, 5 for a file error, and 137 after `--kill-at`.
 
 ## Layouts
 
@@ -75,6 +109,15 @@ src/headers.stet and src/journals.stet.
 On a small Linux machine, a million records of 120 bytes load in random order in 1.6 s, and
 downgrade in 0.5 s and 45 MB. A script, and the pages that one commit changes, are held in memory,
 so that load takes 510 MB.
+
+## Damage that may go unnoticed
+
+- **A page that's sealed, but out of date,** as a disk that drops a write leaves. It's noticed only if
+  it contradicts a count, the tree's shape or the hold, which `get` mostly doesn't compare. Otherwise
+  its old contents are read, and `check` passes. That goes for the header, with its hold, and for
+  such a page in the journal, whose CRC can't tell one sealed page from another.
+- **Another store's journal.** Stores have no identity, so it's applied if the page file has the
+  right size, and a header that's torn or has the right counts of commits and pages.
 
 ## What's proved, and what isn't
 
@@ -100,6 +143,12 @@ Proved:
   too large, and a refusal holds just what the search found. In any one leaf, the search names the
   records over the target's limit, each once and with its real size, and no others. That it reaches
   every leaf and keeps what it found in each, and the lines that are printed, are only tested.
+- **A hold.** No command but `hold` and `unhold` commits a header with another hold, and their commit
+  has no tree page and leaves the counts alone. Every other commit under a hold counts no more pages
+  than the one before it in each layout that the held release can't read. A put that succeeds is
+  within the hold's limit, and a hold isn't saved unless the search that a downgrade uses found no
+  record that's too large. That edits and holds which should succeed do, that pages which needn't
+  change are left alone, and that `hold` reads no tree page if it needn't, are only tested.
 - **The bytes.** A page in any layout, a header whose counts add up and a journal each read back as
   they were written. A page or a header is decoded only if its checksum and its position are right,
   and no bytes make those two decoders panic. That a checksum notices damage is only tested.
@@ -109,17 +158,18 @@ Proved:
   delete or a step of a downgrade that failed is never committed.
 
 Checked as it runs: that a page which is read has a layout that the release knows, that each page
-fits its layout as it's written, that a scan met as many records as are counted, that a downgrade's
-search met as many records and unreadable pages, and that the counts admit the target before a
-downgrade reports success. Two more checks are proved to be enough: no commit saves a header that
-can't be read back, and no journal is accepted unless it has every page that finishing it would
-cut off the file.
+fits its layout as it's written, that no record which is written is too large for the hold, that a
+scan met as many records as are counted, that a downgrade's search met as many records and
+unreadable pages, and that the counts admit the target before a downgrade reports success. Two more
+checks are proved to be enough: no commit saves a header that can't be read back, and no journal is
+accepted unless it has every page that finishing it would cut off the file.
 
 Only tested: what a kill, a power cut or a failing disk leaves behind. The proofs give the order of
-the steps, and not that the disk keeps what it was sent, so they don't carry the counts and the
-records from one commit or run to the next. Also only tested are that the journal's file holds the
-journal and has the page file's permissions, that the formats are the documented ones, the count of
-records, the free list, that valid edits and downgrades succeed, and that the lock keeps runs apart.
+the steps, and not that the disk keeps what it was sent, so they don't carry the counts, the hold
+and the records from one commit or run to the next. Also only tested are that the journal's file
+holds the journal and has the page file's permissions, that the formats are the documented ones, the
+count of records, the free list, that valid edits and downgrades succeed, and that the lock keeps
+runs apart.
 
 The tests compare generated histories with a plain map and with a recount of the file's bytes,
 simulate kills, power cuts and failing disks, alone and one after another, and try stores whose
