@@ -1,7 +1,9 @@
 # Notes
 
 ## Open questions
-None.
+- Should `clear` remove a hold? Its ticket says that the store is then like a new one, and doesn't
+  name holds. Rule 9 says that only `hold` and `unhold` change one, so the hold stays. Otherwise a
+  sign-out during a trial would let the next edit block the rollback.
 
 ## Rules that must always hold
 1. A release never opens a store that has a page in a layout it can't read, and changes nothing
@@ -17,6 +19,10 @@ None.
 8. A store held for release N has no record too large for it, so `downgrade N` is never refused for one.
 9. Only `hold` and `unhold` change the hold. After a kill in either, it's the old one or the new
    one, with every record kept and every count exact.
+10. After a kill in `clear`, the store has all of its records or none of them, and `check` passes.
+    If it has none, the room comes back with the next write at the latest.
+11. Once `clear` has reported success, the records stay gone, and the store takes no more room than
+    a new one until it's written again, even after a power cut.
 
 ## Other rules
 - There are three layouts and three releases, with the limits in README.md. Release N reads layouts
@@ -26,7 +32,12 @@ None.
   downgrade's last commit, the older release is let in, and takes those pages from the journal.
 - A sealed but out-of-date page, and another store's journal, need be noticed only as far as
   README.md says.
-- `hold` and `unhold` each make one commit, even if the hold is already as they'd leave it.
+- `hold`, `unhold` and `clear` each make one commit, even if the store is already as they'd leave it.
+- `clear` prints the header's count of records, with no commas. It empties a store whose tree pages
+  are damaged, but not one whose header, journal or file size is wrong. Like any commit, it needs
+  room for its journal, so it fails on a disk that's completely full.
+- A build from before there was `clear` can't finish one that was killed. It reports damage and
+  changes nothing, until this build has opened the store to write.
 - A refusal of a large record names the hold only if it's for a release older than the one that's running.
 - Under a hold, a page that a delete leaves mostly empty is still joined with its neighbor, which
   converts that too. A newer branch that the delete hasn't changed is left alone, however empty.
@@ -39,14 +50,14 @@ None.
 - The journal gets the page file's owner and permissions, as far as the writer may give them.
 - Reading converts nothing, and neither does deleting a key that isn't there, which succeeds.
 - A store with no records has no tree pages, so every release opens it. Free pages have no layout.
-- Free pages are used again, but the file never shrinks. A downgrade of full pages doubles it, or
-  more if their keys share long prefixes.
+- Free pages are used again, and only `clear` shrinks the file. A downgrade of full pages doubles it,
+  or more if their keys share long prefixes.
 - A downgrade leaves a page alone if the target can read it, unless a child of that page splits.
 - `blockers` counts a page as one to split if it's too full as it stands. A branch may also have to
   split because its children do.
 - If the records don't number what the header counts, `scan` prints them and then reports damage,
   and a downgrade doesn't start. An edit whose counts wouldn't add up is refused as damage.
-- A release that can't open a store can't print its status or downgrade it either.
+- A release that can't open a store can't print its status, downgrade it or clear it either.
 - A store that counts pages in a layout above 3 is refused by all three releases, unless a committed
   journal has replaced the last of those pages.
 - A script with a bad line, a record that's too large or no newline at its end makes no edit at all.
