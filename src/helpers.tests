@@ -1,4 +1,5 @@
 // What the tests of several modules share. The store is always the folder "db" of a fake disk.
+import io
 import ./layouts { Release }
 import ./page_file
 import ./pager { Pager }
@@ -29,6 +30,9 @@ pub fn records_in(store: Pager) -> Records {
   walk.each_record(store, record => records.push((record.key, record.value)))
   records
 }
+
+// Adds up the sizes of all the store's files.
+pub fn bytes_in_store() -> Int { io.list("db").sum(entry => entry.stat.size) }
 
 // Neighbors share nearly all of these keys, so that branches fill quickly, and so that layout 3
 // holds far more of them than the others.

@@ -5,6 +5,8 @@
 // place, and the journal is removed. If a kill comes in between, readers take those pages from the
 // journal, and the next writer finishes the job. The header is one of those pages, so its counts
 // always belong to the pages that are read with it.
+//
+// A commit that clears the store also cuts the file down to its header, before the journal goes.
 import io
 import ./fuse { Fuse }
 import ./headers { Header }
@@ -63,9 +65,14 @@ pub fn open(folder: Path, access: Access, fuse: Fuse = Fuse(none)) -> PageFile {
     }
   }
 
-  // A journal is accepted only if it has every page that `recover` would cut off the file.
+  // A journal is accepted only if it has every page that `recover` would cut off the file, or else
+  // clears the store.
   claim if succeeds and result.unfinished is some(journal) {
     any io.File.size(_) returned size { has_added_pages(journal, size) }
+  }
+
+  claim if succeeds and result.unfinished is some(journal) {
+    keeps_all_or_none(journal.old_page_count(), result.header)
   }
 
   path = pages_path(folder)
@@ -83,6 +90,12 @@ spec fn has_added_pages(journal: Journal, file_size: Size) -> Bool {
   every id in Int(journal.old_page_count())..file_size.ceil_div(page_size) {
     u32.of(id) is some(page) and journal.image(page) is not none
   }
+}
+
+// Whether a commit of this header leaves the file with all the pages that it had, or with only
+// that.
+spec fn keeps_all_or_none(old_page_count: u32, header: Header) -> Bool {
+  header.page_count >= old_page_count or header.page_count == 1
 }
 
 fn read_journal(folder: Path) -> Journal? {
@@ -116,12 +129,16 @@ fn header_after(file: io.File, journal: Journal) -> Header {
 // Whether the journal's commit, which ends with this header, could have left a file of this size.
 fn could_have_left(journal: Journal, header: Header, file_size: Size) -> Bool {
   claim if result { has_added_pages(journal, file_size) }
+  claim if result { keeps_all_or_none(journal.old_page_count(), header) }
 
   for id in journal.old_page_count()..header.page_count {
     if journal.image(id) is none { return false }
   }
 
-  offset_of(journal.old_page_count()) <= file_size <= offset_of(header.page_count)
+  // The file is on its way from one size to the other, and only a clear makes it smaller.
+  (before, after) = (offset_of(journal.old_page_count()), offset_of(header.page_count))
+  is_clear = header.page_count == 1
+  (before <= file_size <= after or (is_clear and after <= file_size <= before))
     and journal.page_ids().all(id => id < header.page_count)
 }
 
@@ -157,11 +174,17 @@ pub fn PageFile.read(self, id: PageId) -> List<u8> {
 pub fn PageFile.recover(edit self) {
   claim before io.File.resize(_, _) { io.sync_parent(journal_path(old @folder)) returned _ }
   claim before io.File.resize(_, size) {
-    old @unfinished is some(journal) and size == journal.old_page_count() * page_size
+    if apply called {
+      size == old @header.page_count * page_size
+    } else {
+      old @unfinished is some(journal) and size == journal.old_page_count() * page_size
+    }
   }
 
-  claim before apply(journal, _, _, _) {
-    io.File.resize returned _ and identical(some(journal), old @unfinished)
+  claim before apply(journal, page_count, _, _, _) {
+    io.File.resize returned _
+      and identical(some(journal), old @unfinished)
+      and page_count == old @header.page_count
   }
 
   claim if succeeds and old @unfinished is not none { apply returned _ }
@@ -173,8 +196,9 @@ pub fn PageFile.recover(edit self) {
   io.sync_parent(journal_path(@folder))
 
   // If its sync failed, the blocks that it added may never be saved unless they're added anew.
+  // Likewise, those that it cut off may stay on the disk unless they're cut off anew.
   @file.resize(offset_of(journal.old_page_count()))
-  apply(journal, @folder, @file, edit @fuse)
+  apply(journal, @header.page_count, @folder, @file, edit @fuse)
   @unfinished = none
 }
 
@@ -187,7 +211,7 @@ pub fn PageFile.commit(edit self, header: Header, take journal: Journal) {
   proved require journal.old_page_count() == @header.page_count
 
   // No page is overwritten until the journal is saved, and success isn't reported before that.
-  claim before apply(_, _, _, _) { io.rename returned _ }
+  claim before apply(_, _, _, _, _) { io.rename returned _ }
   claim before io.rename(_, to, durable) { to == journal_path(old @folder) and durable }
   claim if succeeds { io.rename returned _ and apply returned _ }
   claim never uses files except [save, apply]
@@ -210,8 +234,8 @@ pub fn PageFile.commit(edit self, header: Header, take journal: Journal) {
       and headers.decode(image).hold == header.hold
   }
 
-  claim before apply(applied, _, _, _) {
-    last save(saved, _) returned _ and identical(saved, applied)
+  claim before apply(applied, page_count, _, _, _) {
+    last save(saved, _) returned _ and identical(saved, applied) and page_count == header.page_count
   }
 
   // An edit gets here with such a header if it followed a damaged link.
@@ -224,10 +248,18 @@ pub fn PageFile.commit(edit self, header: Header, take journal: Journal) {
   @fuse.step()
   save(journal, @folder)
   @header = next
-  apply(journal, @folder, @file, edit @fuse) catch cause {
+  apply(journal, next.page_count, @folder, @file, edit @fuse) catch cause {
     @unfinished = journal
     fail Unfinished { cause }
   }
+}
+
+// Commits the header of a new store, but with the same hold, and gives back the room of every page.
+pub fn PageFile.clear(edit self) {
+  @commit(Header { hold: @header.hold }, @new_journal())
+
+  // Otherwise a power cut could bring the journal back, and that takes room too.
+  io.sync_parent(journal_path(@folder))
 }
 
 fn save(journal: Journal, folder: Path) {
@@ -265,7 +297,8 @@ spec fn was_written(file: io.File, id: PageId, image: [u8]?) -> Bool {
   }
 }
 
-fn apply(journal: Journal, folder: Path, file: io.File, edit fuse: Fuse) {
+// Leaves the file with the journal's pages, and with `page_count` pages in all.
+fn apply(journal: Journal, page_count: u32, folder: Path, file: io.File, edit fuse: Fuse) {
   // The journal stays until each of its pages has been written whole and in its place, and a sync
   // has followed the last write.
   claim before io.remove(_, _) {
@@ -291,6 +324,11 @@ fn apply(journal: Journal, folder: Path, file: io.File, edit fuse: Fuse) {
     // A kill here leaves a torn page, which is the worst that a real one could do.
     fuse.step_with(() => file.write_at(offset_of(id), image[..page_size / 2]))
     file.write_at(offset_of(id), image)
+  }
+
+  if page_count < journal.old_page_count() {
+    fuse.step()
+    file.resize(offset_of(page_count))
   }
 
   fuse.step()

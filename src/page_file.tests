@@ -1,6 +1,7 @@
 import file_details
 import system { FakeDisk }
 import ./census { Census }
+import ./helpers { bytes_in_store }
 
 with Fs, Disk, FileInfo, FileControl = FakeDisk.new()
 
@@ -226,4 +227,84 @@ test "a page file of the wrong size is refused" {
   fill_store(2)
   io.open_to_write("db/pages").resize(each(0, 2 * page_size, 3 * page_size + 1))
   expect open("db", :reading) fails Damaged { .. }
+}
+
+fn clear_store() {
+  var store = open("db", :writing)
+  store.recover()
+  store.clear()
+}
+
+// Returns whether the clear reported success.
+fn try_to_clear() -> Bool {
+  clear_store() catch _ { return false }
+  true
+}
+
+test "a clear leaves only a header, for good, and the store can be filled again" {
+  create("db")
+  fill_store(each(1, 4))
+  io.save("db/journal.new", "half a journal")
+  if each(false, true) { clear_store() }
+  clear_store()
+  Disk.restart(each(0..10))
+  expect bytes_in_store() == page_size and stored_count() == 0
+
+  fill_store(2)
+  expect stored_count() == 2
+}
+
+test "a power cut at any point of a clear leaves every page or none" {
+  create("db")
+  fill_store(4)
+  Disk.garbles_torn_writes = true
+  cut = each(0..=20)
+  Disk.power_loss_after = cut
+  was_cleared = try_to_clear()
+  if cut == 20 { expect was_cleared }
+
+  Disk.restart(each(0..10))
+  count = stored_count()
+  expect count == 0 or (count == 4 and not was_cleared)
+  if was_cleared { expect bytes_in_store() == page_size }
+
+  fill_store(u8(count + 1))
+  expect stored_count() == count + 1 and bytes_in_store() == (count + 2) * page_size
+}
+
+test "a cut that the disk failed to save is made again" {
+  create("db")
+  fill_store(4)
+  Disk.truncate_always_writes = false
+  Disk.failing_changes = [each(0..=20)]
+  _ = try_to_clear()
+  Disk.failing_changes = []
+
+  clear_store()
+  Disk.restart(each(0..10))
+  expect bytes_in_store() == page_size and stored_count() == 0
+}
+
+// The commit takes a store from 4 pages to fewer, counting the header.
+test "a journal that shrinks the file is accepted only for a clear, and beside its own file" {
+  before = Header { commits: 1, page_count: 4, root: 1, census: Census.of(3, 0, 0) }
+  after = each(Header { commits: 2 }, one_page(2))
+  stored = Header { ..before, commits: each(0..=3), page_count: each(3, 4, 5) }
+  (image, could_be_left) = each<(List<u8>, Bool)>(
+    (headers.encode(stored), stored == before),
+    (headers.encode(after), true),
+    (headers.encode(after)[..2048] + headers.encode(before)[2048..], true),
+  )
+
+  size = each(1, 2, 4) * page_size + each(-1, 0, 1)
+  create("db")
+  io.save("db/pages", image)
+  io.open_to_write("db/pages").resize(size)
+  plant_journal(4, after, [])
+
+  if could_be_left and page_size <= size <= 4 * page_size and after.root is none {
+    expect open("db", :writing).header == after
+  } else {
+    expect open("db", :writing) fails Damaged { problem: foreign }
+  }
 }
