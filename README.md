@@ -74,6 +74,7 @@ are pages still to convert, edits convert those that they change, and `downgrade
 |-|-|
 | `create` | Makes an empty store |
 | `put KEY VALUE`, `get KEY`, `delete KEY` | Writes, prints or removes one record |
+| `clear` | Removes every record, prints how many there were, and shrinks the store to 4,096 bytes, like a new one. It reads no tree page, and any hold stays |
 | `run` | Makes the edits on standard input, whose lines are `put KEY VALUE`, `delete KEY` and `commit` |
 | `scan` | Prints every record, in the order of their keys' bytes |
 | `status` | Prints the count for each layout, which releases can open the store, and any hold. It reads no tree page |
@@ -89,6 +90,9 @@ are pages still to convert, edits convert those that they change, and `downgrade
   the store, and any release that can may run `hold` or `unhold`.
 - `--kill-at` ends the program at that step of writing, counting from 1. A commit's steps are saving
   its journal, overwriting each page (which the kill leaves half written), syncing, and removing the journal.
+  A `clear` that has pages to give back also cuts the file, before it syncs.
+- Deleting records leaves free pages to be used again, and only `clear` gives back their room. If
+  it's killed once the records are gone, the next write does that. It doesn't overwrite their bytes.
 - Put `--` before a key or a value that might be spelled like an option, as in `put -- "$k" "$v"`.
   Otherwise `-h` prints the help, stores nothing and exits with 0.
 - In a script and in a list of keys or records, `\xHH` is a byte and `\\` is a backslash.

@@ -22,13 +22,20 @@ import ./walk
 // session's release. It changes files only by a commit or by finishing one.
 claim never uses page_file.open except [pager.open]
 claim never uses pager.open except [Session.open]
-claim never uses files except [page_file.create, pager.open, PageFile.read, PageFile.commit]
+
+claim never uses files except [
+  page_file.create,
+  pager.open,
+  PageFile.read,
+  PageFile.commit,
+  PageFile.clear,
+]
 
 // An edit that failed halfway is never committed.
 claim before Pager.commit(_) { tree.put never failed and tree.remove never failed }
 
 // Every commit obeys the hold that was saved before it, except those that set or remove one.
-claim never uses PageFile.commit except [Pager.commit, Pager.commit_hold]
+claim never uses PageFile.commit except [Pager.commit, Pager.commit_hold, PageFile.clear]
 claim never uses Pager.commit_hold except [rollback.hold, rollback.unhold]
 
 // Keeps records in a tree of pages, and says when an older release can safely open them.
@@ -44,6 +51,7 @@ type Command =
   | put(key: cli.AnyText, value: cli.AnyText)  // add or replace a record
   | get(key: cli.AnyText)  // print a record's value
   | delete(key: cli.AnyText)  // remove a record, if it's there
+  | clear  // remove every record, and give back the store's room
   | run  // make the edits on standard input: put KEY VALUE, delete KEY, commit
   | scan  // print every record, in the order of their keys
   | status  // print the count for each layout, and which releases can open the store
@@ -82,6 +90,7 @@ fn run(session: Session, command: Command) -> Exit {
     :create => page_file.create(session.folder)
     :put(key, value) => change(session, (edit store) => tree.put(edit store, raw(key), raw(value)))
     :delete(key) => change(session, (edit store) => { tree.remove(edit store, raw(key)) })
+    :clear => io.write_stdout(reports.cleared(session.open(:writing).clear()))
     :run => run_script(session)
     :get(key) => {
       var store = session.open(:reading)

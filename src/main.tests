@@ -64,7 +64,7 @@ test "once a newer release has written, an older one refuses every command" with
     before = page_bytes()
     for command in [
       "put c 3", "get a", "delete a", "scan", "status", "check", "run", "blockers 1", "downgrade 1",
-      "hold 1", "unhold",
+      "hold 1", "unhold", "clear",
     ] {
       expect run_command("-r 1 db {command}")
         == failure(3, "release 1 can't open this store, which has 1 page in layout 2")
@@ -237,6 +237,82 @@ test "a hold has to be for one of the releases" with scenarios {
   })
 }
 
+const new_status = """
+  records: 0
+  layout 1: 0 pages
+  layout 2: 0 pages
+  layout 3: 0 pages
+  free: 0 pages
+  release 1: can open it
+  release 2: can open it
+  release 3: can open it
+
+  """
+
+fn takes_no_room() -> Bool {
+  page_bytes().size == 4096
+    and read_file_bytes("db/journal") is none
+    and read_file_bytes("db/journal.new") is none
+}
+
+test "a cleared store is like a new one, to every release" with scenarios {
+  with_store(() => {
+    value = "x".repeat(2500)
+    script = "put ann {value}\nput bo {value}\nput cy {value}\ncommit\ndelete cy\n"
+    expect output("db run", script) == "committed 1\ncommitted 2\n"
+    expect run_command("--release 1 db clear")
+      == failure(3, "release 1 can't open this store, which has 3 pages in layout 3")
+
+    expect output("db clear") == "cleared 2 records\n" and takes_no_room()
+    expect output("--release 1 db status") == new_status
+    expect output("--release 1 db clear") == "cleared 0 records\n"
+    expect output("--release 1 db put ann hello") == "" and output("db scan") == "ann hello\n"
+    expect output("--release 2 db clear") == "cleared 1 record\n" and takes_no_room()
+  })
+}
+
+test "deleting every record leaves free pages, which a clear gives back" with scenarios {
+  with_store(() => {
+    _ = output("db run", puts(8, 990))
+    _ = output("db run", puts(8, 0).replace("put", "delete").replace(" \n", "\n"))
+    expect output("db status") == new_status.replace("free: 0", "free: 3")
+    expect output("-r 1 db clear") == "cleared 0 records\n" and takes_no_room()
+    expect output("db status") == new_status
+  })
+}
+
+test "a clear reads no tree page, and prints its count with no commas" with scenarios {
+  with_store(() => {
+    _ = output("db run", puts(1200, 1))
+    sound = page_bytes()
+    write_file("db/pages", sound[..4096] + List.filled(sound.size - 4096, u8(0)))
+    expect run_command("db check").exit_code == 4
+    expect output("db clear") == "cleared 1200 records\n" and takes_no_room()
+  })
+}
+
+test "a clear takes no operand, and isn't a line of a script" with scenarios {
+  with_store(() => {
+    _ = output("db put ann hello")
+    expect run_command("db clear ann").exit_code == 2
+    expect run_command("db run", input: "clear\n")
+      == failure(2, "line 1: expected put KEY VALUE, delete KEY or commit")
+    expect output("db scan") == "ann hello\n"
+  })
+}
+
+test "a clear leaves the hold, so a trial can still be rolled back" with scenarios {
+  with_store(() => {
+    _ = output("db run", puts(8, 990))
+    _ = output("db hold 1")
+    expect output("db clear") == "cleared 8 records\n" and takes_no_room()
+    expect output("-r 1 db status") == "{new_status}hold: release 1\n"
+
+    _ = output("db put ann hello")
+    expect output("-r 1 db get ann") == "hello\n"
+  })
+}
+
 // Checks that the counts are exact, that they decide who may open the store, and that they're those
 // of the file's own bytes once the journal has been applied.
 fn check_counts() {
@@ -333,6 +409,49 @@ test "a kill at each step of a newer release's edit doesn't lock the held one ou
     expect output("-r 1 db status").ends_with("hold: release 1\n")
     check_counts()
     expect run_command("-r 1 db get key0000a").exit_code == if step <= 4 { 1 } else { 0 }
+  })
+}
+
+// The commit writes the header, and then cuts the file.
+test "a kill at each step of a clear, and in its recovery, leaves every record or none"
+    with scenarios {
+  with_store(() => {
+    _ = output("db run", puts(8, 990))
+    records = output("db scan")
+    step = each(1..=6)
+    expect run_command("--kill-at {step} db clear").exit_code == if step < 6 { 137 } else { 0 }
+    expect output("db scan") == if step == 1 { records } else { "" }
+    _ = output("db check")
+
+    again = each(1..=5)
+    expect run_command("--kill-at {again} db run").exit_code
+      == if 1 < step < 6 and again < 5 { 137 } else { 0 }
+
+    check_counts()
+    if step == 1 {
+      expect output("db scan") == records
+    } else {
+      expect output("-r 1 db status") == new_status and takes_no_room()
+    }
+  })
+}
+
+test "after a killed clear, any release's next write gives back the room" with scenarios {
+  with_store(() => {
+    _ = output("db run", puts(8, 990))
+    expect run_command("--kill-at {each(2..=5)} db clear").exit_code == 137
+    _ = output("-r 1 db put ann hello")
+    expect output("db scan") == "ann hello\n" and page_bytes().size == 2 * 4096
+    check_counts()
+  })
+}
+
+// The edit writes the header, two leaves and their parent, and makes the file longer.
+test "a clear counts and removes the records of a commit that a kill left" with scenarios {
+  with_store(() => {
+    _ = output("db run", puts(8, 990))
+    expect run_command("--kill-at {each(2..=7)} db put key0000a {"v".repeat(990)}").exit_code == 137
+    expect output("db clear") == "cleared 9 records\n" and takes_no_room()
   })
 }
 

@@ -256,6 +256,14 @@ pub fn PageFile.commit(edit self, header: Header, take journal: Journal) {
 
 // Commits the header of a new store, but with the same hold, and gives back the room of every page.
 pub fn PageFile.clear(edit self) {
+  // It makes one commit, which leaves no page and no record, and obeys the hold.
+  claim before PageFile.commit(_, header, journal) {
+    header == Header { hold: old @header.hold } and every id: PageId { journal.image(id) is none }
+  }
+
+  claim PageFile.commit.calls.size == 1
+  claim never uses files except [PageFile.commit, io.sync_parent]
+
   @commit(Header { hold: @header.hold }, @new_journal())
 
   // Otherwise a power cut could bring the journal back, and that takes room too.

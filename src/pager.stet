@@ -418,3 +418,14 @@ pub fn Pager.commit_hold(take self, hold: Release?) {
   var file = take @file
   file.commit(header, file.new_journal())
 }
+
+// Removes every record in one commit, and returns how many there were. This closes the store, whose
+// cached pages are no longer in the file.
+pub fn Pager.clear(take self) -> Size {
+  require @changed_pages() == 0
+
+  records = @header.records
+  var file = take @file
+  file.clear()
+  records
+}

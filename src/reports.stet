@@ -40,6 +40,10 @@ pub fn status(header: Header) -> Text {
   text
 }
 
+pub fn cleared(records: Size) -> Text {
+  if records == 1 { "cleared 1 record\n" } else { "cleared {records} records\n" }
+}
+
 pub fn blockers(found: Blockers, target: Release) -> Text {
   if found.pages == 0 { return "nothing blocks a rollback to release {target}\n" }
   "{pages(found.pages)} to convert for release {target}, and {found.overfull} of them to split\n"

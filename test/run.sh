@@ -20,6 +20,7 @@ expect_text() {
 
 expect_exit 0 --help
 expect_text out usage
+expect_text out 'remove every record'
 
 expect_exit 0 db create
 expect_exit 0 --release 1 db put "$(printf 'not\377utf8')" hello
