@@ -4,7 +4,7 @@ import io
 import system { FakeDisk }
 import ./audit { audit }
 import ./census { Census }
-import ./helpers { Records, count_by_hand, edit_as, hold_for, long_key, records_in }
+import ./helpers { Records, bytes_in_store, count_by_hand, edit_as, hold_for, long_key, records_in }
 import ./layouts { Layout, Release }
 import ./page_file { Unfinished }
 import ./pager
@@ -22,6 +22,7 @@ type Command =
   | downgrade(target: Release)
   | hold(target: Release)
   | unhold
+  | clear(Release)
 
 // Each one strikes after that many changes to the disk. A dead disk fails all the later ones too.
 type Fault = no_fault | one_error(Few) | dead_disk(Few) | power_cut(Few)
@@ -59,6 +60,9 @@ fn Command.run(self, value: [u8]) {
     }
     :hold(target) => { hold_for(target) }
     :unhold => rollback.unhold(pager.open("db", 3, :writing))
+    :clear(release) => {
+      _ = pager.open("db", admitted_from(release), :writing).clear()
+    }
   }
 }
 
@@ -72,6 +76,7 @@ fn Command.outcome(self, before: Contents, value: [u8]) -> Contents {
     :downgrade(_) => {}
     :hold(target) => hold = target
     :unhold => hold = none
+    :clear(_) => model.clear()
   }
 
   Contents { records: model.keys().sorted().map(key => (key, model[key])), hold }
@@ -129,6 +134,7 @@ test "through any run of faults, the counts are exact and no reported commit is 
 ) {
   page_file.create("db")
   Disk.garbles_torn_writes = true
+  Disk.truncate_always_writes = false
 
   // These are the contents as of the last success, and as each failure since may have left them.
   var contents = Contents {}, possible: List<Contents> = [contents]
@@ -136,7 +142,9 @@ test "through any run of faults, the counts are exact and no reported commit is 
     value = List.filled(400, u8(at))
     outcome = step.command.outcome(contents, value)
     before = saved_census()
-    if step.take(value) { possible.clear() }
+    is_done = step.take(value)
+    if is_done { possible.clear() }
+    if is_done and step.command is :clear(_) { expect bytes_in_store() == 4096 }
     possible.push(outcome)
     contents = checked_contents()
     expect possible.has(contents)

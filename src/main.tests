@@ -462,6 +462,7 @@ table Writer | arguments: Str          | input: Str {
   shrink     | "db run"                | "delete key0000\ndelete key0001\ndelete key0002\n"
   downgrade  | "db downgrade 1"        | ""
   old_put    | "-r 2 db put key0005 1" | ""
+  clear      | "db clear"              | ""
 }
 
 // The store has pages in layouts 1 and 2, and a downgrade has to split one.
@@ -491,7 +492,7 @@ test "two commands at once act as if one ran after the other" with scenarios {
 
 test "whatever fails in a held store, the state is the old one or the new one" with scenarios {
   set_time_limit(120s)
-  command = each("db hold 2", "db unhold", "db put more0100 2")
+  command = each("db hold 2", "db unhold", "db put more0100 2", "db clear")
   with_mixed_store(() => {
     _ = output("db hold 1")
     check_all_or_nothing(command, reads: state)
@@ -502,4 +503,10 @@ test "a hold and another command at once act as if one ran after the other" with
   set_time_limit(120s)
   other = each("db put a 1", "db put a {"v".repeat(1000)}", "db downgrade 2", "db unhold")
   with_mixed_store(() => check_concurrent("db hold 1", other, reads: state))
+}
+
+test "a clear and another command at once act as if one ran after the other" with scenarios {
+  set_time_limit(120s)
+  other = each("db put a 1", "db scan", "db downgrade 1", "db hold 1", "db clear")
+  with_mixed_store(() => check_concurrent("db clear", other, reads: state))
 }

@@ -1,8 +1,9 @@
-// Runs generated histories of edits, downgrades and holds, by any release, beside a plain Map.
+// Runs generated histories of edits, downgrades, holds and clears, by any release, beside a plain
+// Map.
 import io
 import system { FakeDisk }
 import ./audit { audit }
-import ./helpers { count_by_hand, edit_as, long_key, records_in }
+import ./helpers { bytes_in_store, count_by_hand, edit_as, long_key, records_in }
 import ./layouts { Layout, Release }
 import ./page_file
 import ./pager { Unreadable }
@@ -32,6 +33,7 @@ type Step =
   | downgrade(target: Release)
   | hold(Release, target: Release)
   | unhold(Release)
+  | clear(Release)
 
 type Steps = List<Step> where it.size <= 14
 type Model = Map<List<u8>, List<u8>>
@@ -87,6 +89,11 @@ fn take_step(edit model: Model, edit hold: Release?, step: Step, stamp: u8) {
     :unhold(wanted) => {
       rollback.unhold(open_from(wanted))
       hold = none
+    }
+    :clear(wanted) => {
+      expect open_from(wanted).clear() == model.size
+      expect bytes_in_store() == 4096
+      model.clear()
     }
   }
 }

@@ -272,7 +272,7 @@ test "a power cut at any point of a clear leaves every page or none" {
   expect stored_count() == count + 1 and bytes_in_store() == (count + 2) * page_size
 }
 
-test "a cut that the disk failed to save is made again" {
+test "whichever step of a clear the disk fails, the next clear gives back the room" {
   create("db")
   fill_store(4)
   Disk.truncate_always_writes = false

@@ -63,6 +63,10 @@ def check_store():
     return records
 
 
+def file_sizes():
+    return {entry.name: entry.stat().st_size for entry in os.scandir("db")}
+
+
 def puts(records):
     return b"".join(b"put %s %s\n" % record for record in records.items())
 
@@ -142,4 +146,15 @@ run("run", script=b"".join(b"delete %s\n" % key for key in keys[::2]))
 for key in keys[::2]:
     del model[key]
 assert check_store() == model
+assert run("-r", "1", "status").endswith(b"hold: release 1\n")
+
+# A clear that's killed leaves every record or none, and the next write gives back the room.
+run("--kill-at", "1", "clear", expect=137)
+assert check_store() == model
+kill_while_writing(["clear"], b"", 0)
+assert check_store() == {} and file_sizes() == {"pages": PAGE}
+
+run("run", script=puts(model))
+assert run("clear") == b"cleared %d records\n" % len(model)
+assert file_sizes() == {"pages": PAGE} and check_store() == {}
 assert run("-r", "1", "status").endswith(b"hold: release 1\n")
