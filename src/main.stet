@@ -38,6 +38,9 @@ claim before Pager.commit(_) { tree.put never failed and tree.remove never faile
 claim never uses PageFile.commit except [Pager.commit, Pager.commit_hold, PageFile.clear]
 claim never uses Pager.commit_hold except [rollback.hold, rollback.unhold]
 
+// Nothing but Pager.clear makes the commit that empties the file.
+claim never uses PageFile.clear except [Pager.clear]
+
 // Keeps records in a tree of pages, and says when an older release can safely open them.
 data Options {
   store: cli.File,                    // the store's folder
@@ -85,6 +88,10 @@ fn Session.open(self, access: Access) -> Pager {
 
 fn run(session: Session, command: Command) -> Exit {
   claim if command is not :hold(_) and command is not :unhold { Pager.commit_hold never called }
+  claim if command is not :clear { Pager.clear never called }
+  claim before io.write_stdout(_) {
+    if command is :clear { Pager.clear returned _ }
+  }
 
   match command {
     :create => page_file.create(session.folder)

@@ -92,9 +92,8 @@ spec fn has_added_pages(journal: Journal, file_size: Size) -> Bool {
   }
 }
 
-// Whether a commit of this header leaves the file with all the pages that it had, or with only
-// that.
-spec fn keeps_all_or_none(old_page_count: u32, header: Header) -> Bool {
+// Whether the commit leaves the file with every page that it had, or with nothing but this header.
+pub spec fn keeps_all_or_none(old_page_count: u32, header: Header) -> Bool {
   header.page_count >= old_page_count or header.page_count == 1
 }
 
@@ -174,17 +173,15 @@ pub fn PageFile.read(self, id: PageId) -> List<u8> {
 pub fn PageFile.recover(edit self) {
   claim before io.File.resize(_, _) { io.sync_parent(journal_path(old @folder)) returned _ }
   claim before io.File.resize(_, size) {
-    if apply called {
-      size == old @header.page_count * page_size
-    } else {
-      old @unfinished is some(journal) and size == journal.old_page_count() * page_size
-    }
+    old @unfinished is some(journal)
+      and (size == journal.old_page_count() * page_size
+        or size == min(journal.old_page_count(), old @header.page_count) * page_size)
   }
 
   claim before apply(journal, page_count, _, _, _) {
-    io.File.resize returned _
-      and identical(some(journal), old @unfinished)
+    identical(some(journal), old @unfinished)
       and page_count == old @header.page_count
+      and any io.File.resize(_, size) returned _ { size == journal.old_page_count() * page_size }
   }
 
   claim if succeeds and old @unfinished is not none { apply returned _ }
@@ -209,6 +206,7 @@ pub fn PageFile.new_journal(self) -> Journal { Journal(@header.page_count) }
 pub fn PageFile.commit(edit self, header: Header, take journal: Journal) {
   require @unfinished is none
   proved require journal.old_page_count() == @header.page_count
+  proved require keeps_all_or_none(@header.page_count, header)
 
   // No page is overwritten until the journal is saved, and success isn't reported before that.
   claim before apply(_, _, _, _, _) { io.rename returned _ }
@@ -261,8 +259,14 @@ pub fn PageFile.clear(edit self) {
     header == Header { hold: old @header.hold } and every id: PageId { journal.image(id) is none }
   }
 
+  claim before PageFile.commit(_, header, _) { header.records == 0 and header.page_count == 1 }
   claim PageFile.commit.calls.size == 1
   claim never uses files except [PageFile.commit, io.sync_parent]
+
+  // Success isn't reported until the journal's removal is durable.
+  claim if succeeds { PageFile.commit returned _ and io.sync_parent never failed }
+  claim before io.sync_parent(path) { path == journal_path(old @folder) }
+  claim after PageFile.commit(_, _, _) returned _ { io.sync_parent called }
 
   @commit(Header { hold: @header.hold }, @new_journal())
 
@@ -318,6 +322,20 @@ fn apply(journal: Journal, page_count: u32, folder: Path, file: io.File, edit fu
   claim before io.File.sync(synced) { synced.name == file.name }
   claim before io.remove(path, _) { path == journal_path(folder) }
   claim if succeeds { io.remove returned _ }
+
+  // If the commit leaves fewer pages, the file is cut to just those before the sync. Otherwise it
+  // isn't cut at all.
+  claim before io.File.sync(_) {
+    if page_count < journal.old_page_count() { io.File.resize returned _ }
+  }
+
+  claim before io.File.resize(cut, size) {
+    page_count < journal.old_page_count()
+      and cut.name == file.name
+      and size == page_count * page_size
+  }
+
+  claim before io.File.resize(_, _) { io.File.sync never called }
 
   // Nothing else is written, apart from the first half of a page when a kill is rehearsed.
   claim before io.File.write_at(_, at, bytes) {

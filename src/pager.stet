@@ -28,6 +28,8 @@ pub type Pager {
   // since the last commit has added to the pages that it can't read.
   claim obeys_hold(@file.header, @header)
   claim if @header.hold is some(held) { can_read(held, @write_layout) }
+  // No change takes a page off the file.
+  claim @header.page_count >= @file.header.page_count
   claim every id in @changed { @cache.has(id) }
   claim every id, _ in @cache { id < @header.page_count }
   // Whatever pages the file holds, counts that were exact for them stay exact through any change.
@@ -358,6 +360,7 @@ pub fn Pager.commit(edit self) {
     }
   }
 
+  claim before PageFile.commit(file, header, _) { header.page_count >= file.header.page_count }
   claim if succeeds and not (old @changed).is_empty() { PageFile.commit returned _ }
 
   // The store then has the same pages and counts, over a file that holds those pages.
@@ -411,6 +414,7 @@ pub fn Pager.commit_hold(take self, hold: Release?) {
     saved == Header { ..old @header, hold } and every id: PageId { journal.image(id) is none }
   }
 
+  claim before PageFile.commit(file, saved, _) { saved.page_count >= file.header.page_count }
   claim PageFile.commit.calls.size == 1
   claim if succeeds { PageFile.commit returned _ }
 
@@ -423,6 +427,9 @@ pub fn Pager.commit_hold(take self, hold: Release?) {
 // cached pages are no longer in the file.
 pub fn Pager.clear(take self) -> Size {
   require @changed_pages() == 0
+
+  claim if succeeds { PageFile.clear returned _ and result == old @header.records }
+  claim PageFile.read never called
 
   records = @header.records
   var file = take @file
