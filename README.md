@@ -66,6 +66,15 @@ That kill tore a page, but the commit was already in the journal, so the downgra
 Release 3 wrote layout 1, so the return to release 1 took no downgrade. If `hold` says that there
 are pages still to convert, edits convert those that they change, and `downgrade` does the rest.
 
+## Emptying a store
+
+    $ pagestore db clear
+    cleared 2 records
+    $ wc -c db/*
+    4096 db/pages
+
+Every release can then open the store, and write to it with no `create`. A held store is still held.
+
 ## Commands
 
 `pagestore [--release N] [--kill-at STEP] STORE COMMAND`, where STORE is a folder.
@@ -112,7 +121,7 @@ src/headers.stet and src/journals.stet.
 
 On a small Linux machine, a million records of 120 bytes load in random order in 1.6 s, and
 downgrade in 0.5 s and 45 MB. A script, and the pages that one commit changes, are held in memory,
-so that load takes 510 MB.
+so that load takes 510 MB. Clearing them takes 0.05 s.
 
 ## Damage that may go unnoticed
 
@@ -121,7 +130,8 @@ so that load takes 510 MB.
   its old contents are read, and `check` passes. That goes for the header, with its hold, and for
   such a page in the journal, whose CRC can't tell one sealed page from another.
 - **Another store's journal.** Stores have no identity, so it's applied if the page file has the
-  right size, and a header that's torn or has the right counts of commits and pages.
+  right size, and a header that's torn or has the right counts of commits and pages. For the journal
+  of a `clear`, the right size is any from one page up to what that store had.
 
 ## What's proved, and what isn't
 
@@ -153,6 +163,11 @@ Proved:
   within the hold's limit, and a hold isn't saved unless the search that a downgrade uses found no
   record that's too large. That edits and holds which should succeed do, that pages which needn't
   change are left alone, and that `hold` reads no tree page if it needn't, are only tested.
+- **A clear.** It makes one commit, of a header with no record, no page and the same hold, and no
+  other command commits a header with fewer pages than the last. The file is cut to that header
+  after the journal is saved, and synced before the journal is removed. Nothing is printed until the
+  folder has been synced too. The count that's printed, that opening the store for it reads no tree
+  page, and the room that the files then take are only tested.
 - **The bytes.** A page in any layout, a header whose counts add up and a journal each read back as
   they were written. A page or a header is decoded only if its checksum and its position are right,
   and no bytes make those two decoders panic. That a checksum notices damage is only tested.
@@ -166,7 +181,8 @@ fits its layout as it's written, that no record which is written is too large fo
 scan met as many records as are counted, that a downgrade's search met as many records and
 unreadable pages, and that the counts admit the target before a downgrade reports success. Two more
 checks are proved to be enough: no commit saves a header that can't be read back, and no journal is
-accepted unless it has every page that finishing it would cut off the file.
+accepted unless it has every page that finishing it would cut off the file, or its header
+is the only page that's left, as after a `clear`.
 
 Only tested: what a kill, a power cut or a failing disk leaves behind. The proofs give the order of
 the steps, and not that the disk keeps what it was sent, so they don't carry the counts, the hold
