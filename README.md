@@ -135,39 +135,45 @@ so that load takes 510 MB. Clearing them takes 0.05 s.
 
 ## What's proved, and what isn't
 
-A proof can't see the disk. So those about a store hold for any pages that its file may have, if
-each read returns the bytes that this program writes for that page. They cover the calls that
-succeed, between one commit and the next.
+The proofs about a store have three limits:
+- They assume that each page which is read is undamaged, and they cover the calls that succeed,
+  between one commit and the next.
+- They know the store's files only by name, so they assume that nobody deletes, moves or replaces the
+  folder or its files while a command runs. Nothing checks that, and a command that's still running
+  can overwrite or damage a new store in the same place (see REVIEWS.md).
+- They're mostly about the code that a command calls. That each command calls it with the release,
+  key and value that you gave, in a script too, is only tested. So are the words that are printed,
+  the exit codes, and that `get` and `scan` give back what was put.
 
 Proved:
-- **Who may open a store.** A release never has a store open whose counts include a layout that it
-  can't read, or one above 3. It's refused for the counts of layouts 1 to 3 only in that case, and
-  then doesn't apply the journal. With exact counts, that lets in just the releases that can read
-  every page.
+- **Who may open a store.** A release never opens a store whose counts include a layout that it
+  can't read, even one above 3. The counts of layouts 1 to 3 keep no other release out, and a
+  release that's refused changes nothing. So if the counts are exact, they let in just the releases
+  that can read every page.
 - **The counts.** If they're exact for the file's pages, they're still exact after any page is
   added, edited, converted or freed. A commit's journal has the bytes of each changed page, the
   header with those counts, and no other page.
-- **The records.** Each step of a downgrade leaves every record in the leaves, as many times as it
-  was there, and parts no page from the link that leads to it. A put or a delete does the same for
-  the records with other keys. The keys in a page are always in order. That a record is in the leaf
-  where a search looks for it is only tested, as is what happens to the edited key.
-- **Splitting** keeps every cell, once and in order, and each piece fits or is a single cell. A
-  record within a layout's limit fits one of its pages.
+- **The records.** No step of a downgrade loses, changes or repeats a record, or leaves a page in use
+  with no link to it. The same goes for a put or a delete, apart from the key that it edits. The
+  keys in a page are always in order. That a record is in the leaf where a search looks for it is
+  only tested, as is what happens to the edited key.
+- **Splitting** a page keeps each of its records or links, once and in order, and each piece fits or
+  has just one of them. A record within a layout's limit fits one of its pages.
 - **A refusal.** A downgrade converts and commits nothing unless its search found no record that's
   too large, and a refusal holds just what the search found. In any one leaf, the search names the
   records over the target's limit, each once and with its real size, and no others. That it reaches
-  every leaf and keeps what it found in each, and the lines that are printed, are only tested.
-- **A hold.** No command but `hold` and `unhold` commits a header with another hold, and their commit
-  has no tree page and leaves the counts alone. Every other commit under a hold counts no more pages
-  than the one before it in each layout that the held release can't read. A put that succeeds is
-  within the hold's limit, and a hold isn't saved unless the search that a downgrade uses found no
-  record that's too large. That edits and holds which should succeed do, that pages which needn't
-  change are left alone, and that `hold` reads no tree page if it needn't, are only tested.
-- **A clear.** It makes one commit, of a header with no record, no page and the same hold, and no
-  other command commits a header with fewer pages than the last. The file is cut to that header
-  after the journal is saved, and synced before the journal is removed. Nothing is printed until the
-  folder has been synced too. The count that's printed, that opening the store for it reads no tree
-  page, and the room that the files then take are only tested.
+  every leaf and keeps what it found in each is only tested.
+- **A hold.** Only `hold` and `unhold` change it, and their commit changes no tree page and no
+  layout's count. No other commit under a hold raises the count of a layout that the held release
+  can't read. A put that succeeds is within the hold's limit. A hold is saved only if the same
+  search as a downgrade's found no record that's too large. That edits and holds which should
+  succeed do, that pages which needn't change are left alone, and that `hold` reads no tree page if
+  it needn't, are only tested.
+- **A clear** makes one commit, which leaves no record, no page but the header, and the same hold.
+  No other command's commit leaves the file with fewer pages. The journal is saved, the file is cut
+  and synced, the journal is removed and the folder is synced, in that order, before success is
+  printed. That opening the store for it reads no tree page, and the room that the files then take,
+  are only tested.
 - **The bytes.** A page in any layout, a header whose counts add up and a journal each read back as
   they were written. A page or a header is decoded only if its checksum and its position are right,
   and no bytes make those two decoders panic. That a checksum notices damage is only tested.
@@ -176,20 +182,23 @@ Proved:
   followed the last write. A script's commit isn't reported until all that is done, and a put, a
   delete or a step of a downgrade that failed is never committed.
 
-Checked as it runs: that a page which is read has a layout that the release knows, that each page
-fits its layout as it's written, that no record which is written is too large for the hold, that a
-scan met as many records as are counted, that a downgrade's search met as many records and
-unreadable pages, and that the counts admit the target before a downgrade reports success. Two more
-checks are proved to be enough: no commit saves a header that can't be read back, and no journal is
-accepted unless it has every page that finishing it would cut off the file, or its header
-is the only page that's left, as after a `clear`.
+Checked as it runs:
+- A page that's read has a layout that the release knows.
+- A page that's written fits its layout, and has no record that's too large for the hold.
+- A scan or a downgrade's search meets as many records as are counted, and the search meets as many
+  pages to convert.
+- The counts let the older release in before a downgrade reports success.
+- A header's counts add up before it's committed. That's proved to be enough for it to read back.
+- A journal matches the file's size before it's used. That's proved to be enough for it to put back
+  every page that finishing it cuts off, unless it's the journal of a `clear`.
 
-Only tested: what a kill, a power cut or a failing disk leaves behind. The proofs give the order of
-the steps, and not that the disk keeps what it was sent, so they don't carry the counts, the hold
-and the records from one commit or run to the next. Also only tested are that the journal's file
-holds the journal and has the page file's permissions, that the formats are the documented ones, the
-count of records, the free list, that valid edits and downgrades succeed, and that the lock keeps
-runs apart.
+Only tested:
+- What a kill, a power cut or a failing disk leaves behind. The proofs give the order of the steps,
+  and not that the disk keeps what it was sent. So they don't carry the counts, the hold and the
+  records from one commit or run to the next.
+- That the journal's file holds the journal, and has the page file's permissions.
+- That the formats are the documented ones, and that the count of records and the free list are right.
+- That valid edits and downgrades succeed, and that the lock keeps runs apart.
 
 The tests compare generated histories with a plain map and with a recount of the file's bytes,
 simulate kills, power cuts and failing disks, alone and one after another, and try stores whose
