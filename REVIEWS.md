@@ -69,3 +69,61 @@ README.md or NOTES.md names each of these, so they aren't counted as bugs. All b
 - Files cut short, a linked folder, and links planted in the folder.
 - A kill in a commit of 4.5 GB, 1.1 million records too large for a downgrade, and a million keys
   of 255 bytes deleted under a hold. The slowest step, writing that commit, took 30 s.
+
+## 2027-01-07, a second review, at 4a63e0f
+
+The bug above is still open. This review looked where that one didn't.
+
+### Bug: after a killed `clear`, a write by one of the first builds leaves a store that no build opens
+
+**Input.** A sign-out is killed before the file is cut, and the build is then withdrawn. `old` is a
+build from before cd22272. Those of fffa0fa, 7a63fb5 and cabc734 all do this, and so does `--kill-at 2`.
+
+    pagestore db create
+    seq -f 'put ann%.0f secret' 1000 | pagestore db run
+    pagestore --kill-at 3 db clear
+    old db put bo hi      # exits 0
+    pagestore db get bo
+
+**The right answer** is that `old` exits 4. NOTES.md says that a build from before there was `clear`
+"reports damage and changes nothing". Or, since the `put` did report success, `get` prints `hi` (rule 5).
+
+**What it did.** The `put` exits 0, and from then on `get`, `status`, `check` and `clear` exit 4 with
+"the page file should have exactly 2 pages". `old` can't read the store either, and `create` exits 5.
+So `bo` is lost, and 826 of the signed-out user's records stay in `pages`, where no command can remove them.
+
+It matters only if such a build was ever shipped. Those of cd22272, e549c5e and 26db7d8 do as NOTES.md says.
+
+### For the owner to decide
+README.md or NOTES.md names each of these, so they aren't counted as bugs. All were tried.
+- **Readers that overlap keep a sign-out waiting, with no limit.** A writer also waits for readers
+  that start after it. With 500,000 records and two loops of `pagestore db scan | gzip`, each pass
+  taking 0.3 s, `clear` was still waiting after 150 s. Four loops of a plain `scan` kept a `put`
+  out for all of a 120 s trial. Sixteen loops of `get` didn't.
+- **A hold locks out the builds from before holds, while `status` says that all is well.** After
+  `hold 1` and `clear`, it says that every release can open the store. The build of e549c5e exits 3
+  with "pages in layout 1013", and has no `unhold`. So run that before going back to such a build.
+- **A script whose writer dies between lines is committed as if it were whole.** With one damaged
+  page in `a`, `pagestore a scan | sed 's/^/put /' | pagestore b run` copies 76,154 of 200,000
+  records, prints `committed 1` and exits 0. `scan` does report the damage, but it stops there, so
+  the sound records after that page can be had only by `get`. `downgrade` stops there too.
+- **A leaf whose write the disk dropped gives its old value,** and `check` passes.
+- **`put KEY -h` exits 0 and stores nothing,** unless `--` comes first.
+- **After a killed `clear`, `status` shows no records while their text is still in `pages`.** It stays
+  until the next write, which may not come on a device that was signed out.
+
+### Tried, with nothing found
+- 92,000 simulated power cuts, in 573 histories of edits, downgrades, holds and clears, with real
+  kills among them. Each replayed the built program's system calls, and dropped some of the sectors,
+  cuts and folder entries that weren't yet synced. Every store passed `check`, was as a commit had
+  left it, and kept what had been reported. With the page file's syncs ignored, this failed at once.
+- 1,113 histories in which this build and four earlier ones took turns on one store, with kills,
+  compared with a model. Only the bug above turned up.
+- Folders with odd names, `..` and links in their paths, a store inside another, and a `pages` that
+  links out of its folder, which is refused.
+- Streams that don't block, a stop and a resume, SIGINT, SIGTERM and SIGHUP while a script is read,
+  and values that start with a dash.
+- `blockers`, `downgrade` and `hold` piped into a `delete` for each of 3,000 records that they name.
+- 3,000 small commits after one of 1.2 GB, in the same script.
+
+Real power cuts and a disk that's really full are still untried.
