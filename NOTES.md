@@ -1,9 +1,7 @@
 # Notes
 
 ## Open questions
-- Should `clear` remove a hold? Its ticket says that the store is then like a new one, and doesn't
-  name holds. Rule 9 says that only `hold` and `unhold` change one, so the hold stays. Otherwise a
-  sign-out during a trial would let the next edit block the rollback.
+None.
 
 ## Rules that must always hold
 1. A release never opens a store that has a page in a layout it can't read, and changes nothing
