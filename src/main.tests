@@ -1,6 +1,7 @@
 // These tests run the real main on a simulated machine.
 import server/scenarios {
-  CommandResult, check_all_or_nothing, check_concurrent, read_file_bytes, run_command, write_file,
+  CommandResult, HostProcess, check_all_or_nothing, check_concurrent, main_host, read_file_bytes,
+  run_command, start_command, wait, write_file,
 }
 import ./helpers { count_by_hand }
 
@@ -509,4 +510,55 @@ test "a clear and another command at once act as if one ran after the other" wit
   set_time_limit(120s)
   other = each("db put a 1", "db scan", "db downgrade 1", "db hold 1", "db clear")
   with_mixed_store(() => check_concurrent("db clear", other, reads: state))
+}
+
+// Runs a command that has to wait for a reader, and does something else in the meantime.
+fn while_waiting(arguments: Str, meanwhile: fn()) -> HostProcess {
+  main_host().run_function(() => {
+    _reader = io.lock("db/pages", shared: true) catch e { panic("{e}") }
+    command = start_command(arguments)
+    wait(1s)
+    expect command.exit_code() is none
+    meanwhile()
+    command
+  })
+}
+
+fn remove_path(path: Path) {
+  main_host().run_function(() => io.remove_tree(path) catch e { panic("{e}") })
+}
+
+fn move_path(from: Path, to: Path) {
+  main_host().run_function(() => io.rename(from, to) catch e { panic("{e}") })
+}
+
+test "a waiting put leaves alone the store that's created in place of its own" with scenarios {
+  with_store(() => {
+    _ = output("db put ann hello")
+    late = while_waiting("db put ann1 secret", () => {
+      if each(true, false) { remove_path("db") } else { remove_path("db/pages") }
+      _ = output("db create")
+      _ = output("db put bo hi")
+    })
+
+    exit_code = late.wait_for_exit(1s)
+    expect output("db scan") == "bo hi\n" and exit_code == 5
+  })
+}
+
+test "a waiting put leaves alone a backup that's moved into place" with scenarios {
+  with_store(() => {
+    _ = output("db put ann hello")
+    write_file("backup/pages", page_bytes())
+    expect run_command("--kill-at 3 backup put ann new").exit_code == 137
+    late = while_waiting("db put late 1", () => {
+      move_path("db", "old")
+      move_path("backup", "db")
+    })
+
+    exit_code = late.wait_for_exit(1s)
+    expect output("db scan") == "ann new\n" and output("old scan") == "ann hello\n"
+    expect exit_code == 5
+    expect late.stderr() == "pagestore: the store was removed or replaced while this command ran\n"
+  })
 }
