@@ -1,4 +1,5 @@
 // These tests run the real main on a simulated machine.
+import sim
 import server/scenarios {
   CommandResult, HostProcess, check_all_or_nothing, check_concurrent, main_host, read_file_bytes,
   run_command, start_command, wait, write_file,
@@ -560,5 +561,57 @@ test "a waiting put leaves alone a backup that's moved into place" with scenario
     expect output("db scan") == "ann new\n" and output("old scan") == "ann hello\n"
     expect exit_code == 5
     expect late.stderr() == "pagestore: the store was removed or replaced while this command ran\n"
+  })
+}
+
+type Replacement = new_folder | new_files | moved_in
+
+// Puts another store at "db". Its one record is still in its journal, so it needs both its files.
+fn Replacement.make(self) {
+  match self {
+    :new_folder => remove_path("db")
+    :new_files => for name in store_names { remove_path("db/{name}") }
+    :moved_in => move_path("db", "old")
+  }
+
+  place = if self is :moved_in { "backup" } else { "db" }
+  _ = output("{place} create")
+  expect run_command("--kill-at 3 {place} put bo hi").exit_code == 137
+  if self is :moved_in { move_path("backup", "db") }
+}
+
+const store_names: List<Text> = ["journal", "journal.new", "pages"]
+
+fn files_in(folder: Str) -> List<List<u8>?> {
+  store_names.map(name => read_file_bytes("{folder}/{name}"))
+}
+
+test "whenever its store is replaced, a command neither reads nor changes the new one"
+    with scenarios {
+  set_time_limit(120s)
+  with_store(() => {
+    _ = output("twin create")
+    expect run_command("--kill-at 3 twin put bo hi").exit_code == 137
+    expect run_command("--kill-at 3 db put ann hello").exit_code == 137
+
+    (command, answer) = each<(Text, Text)>(
+      ("put ann secret", ""),
+      ("clear", "cleared 1 record\n"),
+      ("scan", "ann hello\n"),
+    )
+
+    replacement = each(Replacement.all)
+    operation = each(2..=80)
+    (result, replaced) = sim.pause_at_file_operation(
+      operation,
+      5s,
+      () => run_command("db {command}"),
+      _ => replacement.make(),
+    )
+
+    if operation == 80 { expect replaced is none }
+    if replaced is not none { expect files_in("db") == files_in("twin") }
+    expect result == CommandResult { stdout: answer }
+      or (replaced is not none and result.exit_code == 5 and result.stdout == "")
   })
 }
