@@ -21,6 +21,7 @@ None.
     If it has none, the room comes back with the next write at the latest.
 11. Once `clear` has reported success, the records stay gone, and the store takes no more room than
     a new one until it's written again, even after a power cut.
+12. No command changes a store other than the one it opened, or reads its files.
 
 ## Other rules
 - There are three layouts and three releases, with the limits in README.md. Release N reads layouts
@@ -45,6 +46,8 @@ None.
   release's. It opens the store again after `unhold`.
 - A store is its whole folder. To copy one, stop its writers, and take `journal` along if it's there.
   A kill may also leave `journal.new`, which is never read, and which the next commit removes.
+- A command whose store is moved, removed or replaced exits 5 when it next needs the folder. Its
+  commit may have happened in the store that it opened. A reader that has begun to read finishes.
 - The journal gets the page file's owner and permissions, as far as the writer may give them.
 - Reading converts nothing, and neither does deleting a key that isn't there, which succeeds.
 - A store with no records has no tree pages, so every release opens it. Free pages have no layout.

@@ -123,6 +123,14 @@ On a small Linux machine, a million records of 120 bytes load in random order in
 downgrade in 0.5 s and 45 MB. A script, and the pages that one commit changes, are held in memory,
 so that load takes 510 MB. Clearing them takes 0.05 s.
 
+## Replacing a store
+
+You can remove a store and `create` another, or move another folder into its place, while commands
+are running. Each finishes on the store that it opened, or exits 5, and leaves the new one alone.
+
+Don't copy or move files over those of a running store, or into its folder. That can damage the
+store, so stop its commands first.
+
 ## Damage that may go unnoticed
 
 - **A page that's sealed, but out of date,** as a disk that drops a write leaves. It's noticed only if
@@ -138,9 +146,8 @@ so that load takes 510 MB. Clearing them takes 0.05 s.
 The proofs about a store have three limits:
 - They assume that each page which is read is undamaged, and they cover the calls that succeed,
   between one commit and the next.
-- They know the store's files only by name, so they assume that nobody deletes, moves or replaces the
-  folder or its files while a command runs. Nothing checks that, and a command that's still running
-  can overwrite or damage a new store in the same place (see REVIEWS.md).
+- They assume that the journal and the page file are one store's. That a command leaves alone a store
+  which has replaced its own is only tested.
 - They're mostly about the code that a command calls. That each command calls it with the release,
   key and value that you gave, in a script too, is only tested. So are the words that are printed,
   the exit codes, and that `get` and `scan` give back what was put.

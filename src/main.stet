@@ -6,6 +6,7 @@ import cli
 import io
 import system
 import ./audit { audit }
+import ./folders { Replaced }
 import ./fuse { Fuse, StepNumber }
 import ./headers { LaterLayout }
 import ./layouts { Release, newest_release }
@@ -205,6 +206,8 @@ fn main() -> u8 {
       )
       Damaged(damage) => complain(:damaged, "the store is damaged: {damage.problem}")
       OutOfPages(_) => complain(:disk_error, "the store has no page numbers left")
+      Replaced(_) =>
+        complain(:disk_error, "the store was removed or replaced while this command ran")
       Unfinished(commit) => complain(
         :disk_error,
         "{commit.cause.unquoted()}. The commit is safe in the journal, and the next write will finish it",

@@ -1,5 +1,4 @@
-// A store's files. Its folder has `pages`, and while a commit is under way, `journal`. That's
-// written as `journal.new`, which nothing reads, and is saved by being renamed.
+// A store's page file and its journal.
 //
 // A commit happens at the moment that its journal is saved. Its pages are then overwritten in
 // place, and the journal is removed. If a kill comes in between, readers take those pages from the
@@ -8,6 +7,7 @@
 //
 // A commit that clears the store also cuts the file down to its header, before the journal goes.
 import io
+import ./folders { Replaced, StoreFolder }
 import ./fuse { Fuse }
 import ./headers { Header }
 import ./journals { Journal }
@@ -18,7 +18,7 @@ pub type Access = reading | writing
 
 // `header` is that of the last commit, and `unfinished` is that commit if `file` may lack it.
 pub type PageFile {
-  folder: Path,
+  folder: StoreFolder,
   file: io.File,
   pub readonly header: Header,
   unfinished: Journal?,
@@ -28,22 +28,13 @@ pub type PageFile {
 // The commit has happened, but only the journal has all of it.
 pub data Unfinished { cause: io.Error }
 
-fn pages_path(folder: Path) -> Path { "{folder}/pages" }
-
-fn journal_path(folder: Path) -> Path { "{folder}/journal" }
-
-fn draft_path(folder: Path) -> Path { "{folder}/journal.new" }
-
-pub fn create(folder: Path) {
-  io.make_folders(folder)
-  if io.exists(journal_path(folder)) { fail io.error(journal_path(folder), :exists) }
-  io.save_new(pages_path(folder), headers.encode(Header {}))
-}
+pub fn create(folder: Path) { folders.create(folder, headers.encode(Header {})) }
 
 // Waits until no other run is writing, and for a writer, until none is reading. It changes nothing.
-pub fn open(folder: Path, access: Access, fuse: Fuse = Fuse(none)) -> PageFile {
+pub fn open(path: Path, access: Access, fuse: Fuse = Fuse(none)) -> PageFile {
   claim io.File.write_at never called, io.File.resize never called
   claim io.save_with never called, io.remove never called, io.rename never called
+  claim StoreFolder.save_journal never called, StoreFolder.remove_journal never called
 
   // Neither file is read before the lock is held, and only readers share that.
   claim before read_journal(_) { io.File.lock returned _ }
@@ -52,7 +43,9 @@ pub fn open(folder: Path, access: Access, fuse: Fuse = Fuse(none)) -> PageFile {
 
   // The header, and so the counts, come from the journal if there is one, and else from page 0.
   claim if succeeds {
-    any read_journal(from) returned found { from == folder and identical(found, result.unfinished) }
+    any read_journal(from) returned found {
+      identical(from, result.folder) and identical(found, result.unfinished)
+    }
   }
 
   claim if succeeds {
@@ -75,10 +68,11 @@ pub fn open(folder: Path, access: Access, fuse: Fuse = Fuse(none)) -> PageFile {
     keeps_all_or_none(journal.old_page_count(), result.header)
   }
 
-  path = pages_path(folder)
-  file = if access is :writing { io.open_to_write(path, create: false) } else { io.open(path) }
+  pages = folders.pages_path(path)
+  file = if access is :writing { io.open_to_write(pages, create: false) } else { io.open(pages) }
   file.lock(shared: access is :reading)
 
+  folder = StoreFolder(path, file)
   unfinished = read_journal(folder)
   header = if unfinished is some(journal) { header_after(file, journal) } else { header_in(file) }
   PageFile { folder, file, header, unfinished, fuse }
@@ -97,10 +91,7 @@ pub spec fn keeps_all_or_none(old_page_count: u32, header: Header) -> Bool {
   header.page_count >= old_page_count or header.page_count == 1
 }
 
-fn read_journal(folder: Path) -> Journal? {
-  saved = io.read(journal_path(folder)) catch io.Error { reason: :missing, .. } { return none }
-  journals.decode(saved)
-}
+fn read_journal(folder: StoreFolder) -> Journal? { journals.decode(try folder.read_journal()) }
 
 fn header_in(file: io.File) -> Header {
   header = headers.decode(read_image(file, 0))
@@ -171,7 +162,7 @@ pub fn PageFile.read(self, id: PageId) -> List<u8> {
 
 // Finishes the commit that an earlier run left, if there is one. A writer has to start with this.
 pub fn PageFile.recover(edit self) {
-  claim before io.File.resize(_, _) { io.sync_parent(journal_path(old @folder)) returned _ }
+  claim before io.File.resize(_, _) { StoreFolder.sync returned _ }
   claim before io.File.resize(_, size) {
     old @unfinished is some(journal)
       and (size == journal.old_page_count() * page_size
@@ -185,12 +176,12 @@ pub fn PageFile.recover(edit self) {
   }
 
   claim if succeeds and old @unfinished is not none { apply returned _ }
-  claim never uses files except [io.sync_parent, io.File.resize, apply]
+  claim never uses files except [StoreFolder.sync, io.File.resize, apply]
 
   journal = @unfinished else return
 
   // The earlier run may have been killed before the journal's name was durable.
-  io.sync_parent(journal_path(@folder))
+  @folder.sync()
 
   // If its sync failed, the blocks that it added may never be saved unless they're added anew.
   // Likewise, those that it cut off may stay on the disk unless they're cut off anew.
@@ -209,9 +200,8 @@ pub fn PageFile.commit(edit self, header: Header, take journal: Journal) {
   proved require keeps_all_or_none(@header.page_count, header)
 
   // No page is overwritten until the journal is saved, and success isn't reported before that.
-  claim before apply(_, _, _, _, _) { io.rename returned _ }
-  claim before io.rename(_, to, durable) { to == journal_path(old @folder) and durable }
-  claim if succeeds { io.rename returned _ and apply returned _ }
+  claim before apply(_, _, _, _, _) { StoreFolder.save_journal returned _ }
+  claim if succeeds { StoreFolder.save_journal returned _ and apply returned _ }
   claim never uses files except [save, apply]
 
   // The counts go in the same journal as their pages, and that's the one that's applied.
@@ -246,9 +236,13 @@ pub fn PageFile.commit(edit self, header: Header, take journal: Journal) {
   @fuse.step()
   save(journal, @folder)
   @header = next
-  apply(journal, next.page_count, @folder, @file, edit @fuse) catch cause {
+  apply(journal, next.page_count, @folder, @file, edit @fuse) catch failure {
     @unfinished = journal
-    fail Unfinished { cause }
+    match failure {
+      // The sync of a page file that has been removed says that it's missing.
+      Replaced(_) | io.Error { reason: :missing, .. } => fail Replaced {}
+      io.Error(cause) => fail Unfinished { cause }
+    }
   }
 }
 
@@ -261,46 +255,22 @@ pub fn PageFile.clear(edit self) {
 
   claim before PageFile.commit(_, header, _) { header.records == 0 and header.page_count == 1 }
   claim PageFile.commit.calls.size == 1
-  claim never uses files except [PageFile.commit, io.sync_parent]
+  claim never uses files except [PageFile.commit, StoreFolder.sync]
 
   // Success isn't reported until the journal's removal is durable.
-  claim if succeeds { PageFile.commit returned _ and io.sync_parent never failed }
-  claim before io.sync_parent(path) { path == journal_path(old @folder) }
-  claim after PageFile.commit(_, _, _) returned _ { io.sync_parent called }
+  claim if succeeds { PageFile.commit returned _ and StoreFolder.sync never failed }
+  claim after PageFile.commit(_, _, _) returned _ { StoreFolder.sync called }
 
   @commit(Header { hold: @header.hold }, @new_journal())
 
   // Otherwise a power cut could bring the journal back, and that takes room too.
-  io.sync_parent(journal_path(@folder))
+  @folder.sync()
 }
 
-fn save(journal: Journal, folder: Path) {
-  // It writes only to the draft, and renames that only once it's whole.
-  claim never uses files except [write_draft, io.remove, io.rename]
-  claim before io.remove(path, _) { path == draft_path(folder) }
-  claim before io.rename(from, _, _) {
-    from == draft_path(folder) and write_draft(folder: folder) returned _
-  }
+fn save(journal: Journal, folder: StoreFolder) {
+  claim if succeeds { StoreFolder.save_journal returned _ }
 
-  io.remove(draft_path(folder), durable: false)  // A kill may have left one.
-  write_draft(journal, folder) catch cause {
-    // The disk may be full, so give back the room.
-    io.remove(draft_path(folder), durable: false) catch _ {}
-    fail cause
-  }
-
-  io.rename(draft_path(folder), journal_path(folder))
-}
-
-// The journal holds records, and is needed to read the store. So it gets the page file's owner and
-// permissions, whoever is writing.
-fn write_draft(journal: Journal, folder: Path) {
-  claim never uses files except [io.create_new, io.File.add, io.File.sync]
-
-  draft = io.create_new(draft_path(folder), replacing: pages_path(folder))
-  draft.add(journal.bytes)
-  draft.add(journal.checksum())
-  draft.sync()
+  folder.save_journal(journal.bytes, journal.checksum())
 }
 
 spec fn was_written(file: io.File, id: PageId, image: [u8]?) -> Bool {
@@ -310,18 +280,26 @@ spec fn was_written(file: io.File, id: PageId, image: [u8]?) -> Bool {
 }
 
 // Leaves the file with the journal's pages, and with `page_count` pages in all.
-fn apply(journal: Journal, page_count: u32, folder: Path, file: io.File, edit fuse: Fuse) {
+fn apply(journal: Journal, page_count: u32, folder: StoreFolder, file: io.File, edit fuse: Fuse) {
   // The journal stays until each of its pages has been written whole and in its place, and a sync
   // has followed the last write.
-  claim before io.remove(_, _) {
+  claim before StoreFolder.remove_journal(_) {
     every id in journal.page_ids() { was_written(file, id, journal.image(id)) }
   }
 
-  claim before io.remove(_, _) { io.File.sync returned _ and io.File.write_at never failed }
+  claim before StoreFolder.remove_journal(_) {
+    io.File.sync returned _ and io.File.write_at never failed
+  }
+
   claim before io.File.write_at(_, _, _) { io.File.sync never called }
   claim before io.File.sync(synced) { synced.name == file.name }
-  claim before io.remove(path, _) { path == journal_path(folder) }
-  claim if succeeds { io.remove returned _ }
+  claim if succeeds { StoreFolder.remove_journal returned _ }
+  claim never uses files except [
+    io.File.write_at,
+    io.File.resize,
+    io.File.sync,
+    StoreFolder.remove_journal,
+  ]
 
   // If the commit leaves fewer pages, the file is cut to just those before the sync. Otherwise it
   // isn't cut at all.
@@ -362,5 +340,5 @@ fn apply(journal: Journal, page_count: u32, folder: Path, file: io.File, edit fu
 
   // If a power cut brings the journal back, applying it again does no harm.
   fuse.step()
-  io.remove(journal_path(folder), durable: false)
+  folder.remove_journal()
 }

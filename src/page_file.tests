@@ -91,6 +91,21 @@ test "whoever can read the page file can read the journal, and nobody else" {
   expect (journal.mode, journal.user, journal.group) == (mode, 1000, 1001)
 }
 
+test "a reader needs no permission to write, or to list the folder" {
+  leave_journal()
+  for path in ["pages", "journal"] { file_details.chmod("db/{path}", 0o400) }
+  file_details.chmod("db", each(0o500, 0o100))
+  expect stored_count() == 3
+}
+
+test "the page file may be a link within its folder" {
+  create("db")
+  io.rename("db/pages", "db/real")
+  file_details.make_symlink("real", "db/pages")
+  fill_store(2)
+  expect stored_count() == 2 and io.list_names("db") == ["pages", "real"]
+}
+
 test "a journal isn't applied to a page file from a backup" {
   leave_journal()
   io.save("db/pages", headers.encode(Header {}) + seals.seal(1, []))
@@ -115,12 +130,14 @@ test "a journal isn't applied to a larger store that has made as many commits" {
   expect Fs.files == before
 }
 
+fn store_folder() -> StoreFolder { StoreFolder("db", io.open("db/pages")) }
+
 // Saves a journal by hand, which has the header and a page for each id.
 fn plant_journal(old_page_count: u32, header: Header?, ids: [PageId]) {
   var journal = Journal(old_page_count)
   if header is some(next) { journal.add(headers.encode(next)) }
   for id in ids { journal.add(seals.seal(id, [1])) }
-  save(journal, "db")
+  save(journal, store_folder())
 }
 
 fn one_page(commits: Size) -> Header {
@@ -133,7 +150,7 @@ test "a journal's file, worked by hand" {
   var journal = Journal(3)
   journal.add(image)
   create("db")
-  save(journal, "db")
+  save(journal, store_folder())
   expect io.read("db/journal") == concat([[3, 0, 0, 0], image, [15, 241, 142, 145]])
 }
 
