@@ -105,6 +105,32 @@ test "bad input, damage and missing files each have their exit code" with scenar
   })
 }
 
+const needs_dashes = "put -- first to use -h or --help as a key or a value"
+
+test "-h in place of a key or a value is refused, unless -- comes first" with scenarios {
+  with_store(() => {
+    expect output("db put -- -h --help") == ""
+    for command in ["put k -h", "delete -h", "get -h", "put --help v", "put -r -h"] {
+      expect run_command("db {command}") == failure(2, needs_dashes)
+    }
+
+    expect output("db get -- -h") == "--help\n" and output("db scan") == "-h --help\n"
+  })
+}
+
+test "help is printed anywhere else" with scenarios {
+  with_store(() => {
+    for arguments in [
+      "-h", "put --help", "-h db put k v", "db -h put k -h", "db scan -h", "db help put",
+      "db -r 1 help get -h", "get help delete",
+    ] {
+      expect output(arguments).starts_with("usage: pagestore")
+    }
+
+    expect output("db scan") == ""
+  })
+}
+
 test "a script reports each commit, and a bad one changes nothing" with scenarios {
   with_store(() => {
     expect output("db run", "put a 1\nput b 2\ncommit\ndelete a\n") == "committed 1\ncommitted 2\n"
