@@ -121,14 +121,50 @@ test "-h in place of a key or a value is refused, unless -- comes first" with sc
 test "help is printed anywhere else" with scenarios {
   with_store(() => {
     for arguments in [
-      "-h", "put --help", "-h db put k v", "db -h put k -h", "db scan -h", "db help put",
-      "db -r 1 help get -h", "get help delete",
+      "-h",
+      "put --help",
+      "-h db put k v",
+      "db -h put k -h",
+      "db scan -h",
+      "db help put",
+      "db -r 1 help get -h",
+      "get help delete",
     ] {
       expect output(arguments).starts_with("usage: pagestore")
     }
 
     expect output("db scan") == ""
   })
+}
+
+const odd_words: List<Text> = [
+  "k", "help", "put", "-", "-h", "--help", "-hh", "-hr", "--help=x", "-r", "--kill-at", "--version",
+  "--completions",
+]
+
+test "however its words are spelled, a command that exits 0 has done its work" with scenarios {
+  scenarios.run(main, autostart: false, () => {
+    (store, key) = (each("db", "help"), each(odd_words))
+    _ = output("{store} create")
+    for value in odd_words {
+      _ = output("{store} put -- {key} earlier")
+      was_put = is_accepted("{store} put {key} {value}", "")
+      expect output("{store} scan") == "{key} {if was_put { value } else { "earlier" }}\n"
+    }
+
+    _ = output("{store} put -- {key} kept")
+    _ = is_accepted("{store} get {key}", "kept\n")
+    was_deleted = is_accepted("{store} delete {key}", "")
+    expect output("{store} scan") == if was_deleted { "" } else { "{key} kept\n" }
+  })
+}
+
+// Runs a command that has to give this answer, or else be refused as bad input.
+fn is_accepted(arguments: Str, answer: Str) -> Bool {
+  result = run_command(arguments)
+  if result == CommandResult { stdout: answer } { return true }
+  expect result.exit_code == 2 and result.stdout == ""
+  false
 }
 
 test "a script reports each commit, and a bad one changes nothing" with scenarios {
