@@ -22,6 +22,8 @@ None.
 11. Once `clear` has reported success, the records stay gone, and the store takes no more room than
     a new one until it's written again, even after a power cut.
 12. No command changes a store other than the one it opened, or reads its files.
+13. A `put` or `delete` that exits 0 has made its edit, unless help was asked for before the
+    command's name.
 
 ## Other rules
 - There are three layouts and three releases, with the limits in README.md. Release N reads layouts

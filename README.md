@@ -103,7 +103,8 @@ Every release can then open the store, and write to it with no `create`. A held 
 - Deleting records leaves free pages to be used again, and only `clear` gives back their room. If
   it's killed once the records are gone, the next write does that. It doesn't overwrite their bytes.
 - Put `--` before a key or a value that might be spelled like an option, as in `put -- "$k" "$v"`.
-  Otherwise `-h` prints the help, stores nothing and exits with 0.
+  Without it, a `-h` or `--help` after `put`, `get` or `delete` is bad input. For their help, run
+  `pagestore STORE help put`.
 - In a script and in a list of keys or records, `\xHH` is a byte and `\\` is a backslash.
 - The exit code is 1 for a missing key, a blocked rollback or a refused hold, 2 for bad input, 3 if
   the release can't open the store, 4 for damage, 5 for a file error, and 137 after `--kill-at`.

@@ -187,8 +187,29 @@ fn complain(exit: Exit, message: Str) -> Exit {
   exit
 }
 
+// Whether a -h or --help comes where it may have been meant as a key or a value. `command` is the
+// one that the parser had reached.
+fn has_misplaced_help(words: [Text], command: Str) -> Bool {
+  if command is not "put" | "get" | "delete" { return false }
+
+  // The parser also reaches it in `STORE help put`.
+  var operands = List<Text>(), is_option_value = false
+  for word in words {
+    if word == "--" { break }
+    if word is "-h" | "--help" { return operands.get(1) != "help" }
+    if not word.starts_with("-") and not is_option_value { operands.push(word) }
+    is_option_value = word is "-r" | "--release" | "--kill-at"
+  }
+
+  false
+}
+
 fn main() -> u8 {
-  options = cli.read<Options>("pagestore") catch e { return cli.report(e) }
+  options = cli.read<Options>("pagestore", prints_help: false) catch e {
+    if not has_misplaced_help(Env.args().map(word => "{word}"), e.command) { return cli.report(e) }
+    return complain(:bad_input, "put -- first to use -h or --help as a key or a value").code
+  }
+
   session = Session {
     folder: options.store.path(),
     release: options.release,

@@ -28,5 +28,8 @@ expect_exit 0 --release 3 db put ann hi
 expect_exit 0 db scan
 expect_text out 'not\xffutf8 hello'
 
+expect_exit 2 db put ann -h
+expect_text err 'put -- first'
+
 expect_exit 3 --release 1 db get ann
 expect_text err '1 page in layout 3'
