@@ -519,6 +519,27 @@ test "a clear counts and removes the records of a commit that a kill left" with 
   })
 }
 
+fn resize_pages(size: Size) {
+  var bytes = page_bytes()
+  bytes.truncate(size)
+  bytes.grow_to(size, 's')
+  write_file("db/pages", bytes)
+}
+
+test "a store whose page file was cut short can be cleared, but not read" with scenarios {
+  with_store(() => {
+    _ = output("db hold 2")
+    _ = output("db run", puts(2, 1))
+    resize_pages(4096)
+    expect run_command("db status")
+      == failure(4, "the store is damaged: the page file should have exactly 2 pages")
+    expect run_command("--release 1 db clear")
+      == failure(3, "release 1 can't open this store, which has 1 page in layout 2")
+    expect output("db clear") == "cleared 2 records\n" and takes_no_room()
+    expect output("--release 1 db status") == "{new_status}hold: release 2\n"
+  })
+}
+
 const state: List<Text> = ["db scan", "db status", "db check", "-r 1 db status"]
 
 table Writer | arguments: Str          | input: Str {
