@@ -540,6 +540,53 @@ test "a store whose page file was cut short can be cleared, but not read" with s
   })
 }
 
+test "whatever size the page file has, and wherever a clear is killed, a clear empties it"
+    with scenarios {
+  with_store(() => {
+    records = each(0, 8)
+    _ = output("db run", puts(records, 990))
+    _ = output("db hold 1")
+    right_size = page_bytes().size
+    size = each(1, 2, 4, 9) * 4096 + each(0, 1, 4095)
+    resize_pages(size)
+
+    before = files_in("db")
+    if size != right_size {
+      for command in ["get a", "scan", "check", "put a 1", "run", "downgrade 1", "unhold"] {
+        expect run_command("db {command}").exit_code == 4
+      }
+    }
+
+    if records > 0 { expect run_command("-r 2 db clear").exit_code == 3 }
+    expect run_command("--kill-at 1 db clear").exit_code == 137
+    expect files_in("db") == before
+
+    step = each(2..=6)
+    if step <= if records == 0 { 4 } else { 5 } {
+      expect run_command("--kill-at {step} db clear").exit_code == 137
+      expect output("db scan") == "" and output("db clear") == "cleared 0 records\n"
+    } else {
+      expect output("--kill-at {step} db clear") == "cleared {records} records\n"
+    }
+
+    expect takes_no_room() and output("-r 1 db status") == "{new_status}hold: release 1\n"
+  })
+}
+
+test "a clear refuses a damaged header or journal, and changes nothing" with scenarios {
+  with_store(() => {
+    _ = output("db put ann hello")
+    match each(0..3) {
+      0 => resize_pages(4095)
+      1 => write_file("db/pages", [u8(0)] + page_bytes())
+      else => write_file("db/journal", "half a journal")
+    }
+
+    before = files_in("db")
+    expect run_command("db clear").exit_code == 4 and files_in("db") == before
+  })
+}
+
 const state: List<Text> = ["db scan", "db status", "db check", "-r 1 db status"]
 
 table Writer | arguments: Str          | input: Str {

@@ -302,6 +302,24 @@ test "whichever step of a clear the disk fails, the next clear gives back the ro
   expect bytes_in_store() == page_size and stored_count() == 0
 }
 
+test "whatever stops the clear of a file of the wrong size, the next one empties it for good" {
+  create("db")
+  if each(false, true) { fill_store(4) }
+  io.save("db/pages", io.read("db/pages")[..page_size] + List.filled(each(100, 9 * page_size), 1))
+  Disk.garbles_torn_writes = true
+  Disk.truncate_always_writes = false
+  (is_power_cut, after, seed) = (each(false, true), each(0..=20), each(0..5))
+  if is_power_cut { Disk.power_loss_after = after } else { Disk.failing_changes = [after] }
+  was_cleared = try_to_clear()
+  if after == 20 { expect was_cleared }
+
+  Disk.failing_changes = []
+  if is_power_cut { Disk.restart(seed) }
+  if not was_cleared { clear_store() }
+  Disk.restart(seed)
+  expect bytes_in_store() == page_size and stored_count() == 0
+}
+
 // The commit takes a store from 4 pages to fewer, counting the header.
 test "a journal that shrinks the file is accepted only for a clear, and beside its own file" {
   before = Header { commits: 1, page_count: 4, root: 1, census: Census.of(3, 0, 0) }
