@@ -17,8 +17,8 @@ None.
 8. A store held for release N has no record too large for it, so `downgrade N` is never refused for one.
 9. Only `hold` and `unhold` change the hold. After a kill in either, it's the old one or the new
    one, with every record kept and every count exact.
-10. After a kill in `clear`, the store has all of its records or none of them, and `check` passes.
-    If it has none, the room comes back with the next write at the latest.
+10. After a kill in `clear`, the store has all of its records or none of them, and `check` passes
+    if it did before. If it has none, the room comes back with the next write at the latest.
 11. Once `clear` has reported success, the records stay gone, and the store takes no more room than
     a new one until it's written again, even after a power cut.
 12. No command changes a store other than the one it opened, or reads its files.
@@ -35,10 +35,13 @@ None.
   README.md says.
 - `hold`, `unhold` and `clear` each make one commit, even if the store is already as they'd leave it.
 - `clear` prints the header's count of records, with no commas. It empties a store whose tree pages
-  are damaged, but not one whose header, journal or file size is wrong. Like any commit, it needs
-  room for its journal, so it fails on a disk that's completely full.
-- A build from before there was `clear` can't finish one that was killed. It reports damage and
-  changes nothing, until this build has opened the store to write.
+  are damaged, or whose page file has the wrong size and no journal. It refuses a damaged header or
+  journal, and a journal that doesn't match the file. Other commands report a wrong size as damage.
+- `clear` first cuts a page file that's too long to the header's size, and that stands if it then fails.
+- Like any commit, `clear` needs room for its journal, so it fails on a disk that's completely full.
+- A build from before there was `clear` can't finish one that was killed. If it's from cd22272 or
+  later, it reports damage and changes nothing, until this build has opened the store to write. An
+  earlier one may damage the store, and isn't supported.
 - A refusal of a large record names the hold only if it's for a release older than the one that's running.
 - Under a hold, a page that a delete leaves mostly empty is still joined with its neighbor, which
   converts that too. A newer branch that the delete hasn't changed is left alone, however empty.

@@ -61,7 +61,7 @@ fn Command.run(self, value: [u8]) {
     :hold(target) => { hold_for(target) }
     :unhold => rollback.unhold(pager.open("db", 3, :writing))
     :clear(release) => {
-      _ = pager.open("db", admitted_from(release), :writing).clear()
+      _ = pager.open("db", admitted_from(release), :clearing).clear()
     }
   }
 }

@@ -98,7 +98,7 @@ fn run(session: Session, command: Command) -> Exit {
     :create => page_file.create(session.folder)
     :put(key, value) => change(session, (edit store) => tree.put(edit store, raw(key), raw(value)))
     :delete(key) => change(session, (edit store) => { tree.remove(edit store, raw(key)) })
-    :clear => io.write_stdout(reports.cleared(session.open(:writing).clear()))
+    :clear => io.write_stdout(reports.cleared(session.open(:clearing).clear()))
     :run => run_script(session)
     :get(key) => {
       var store = session.open(:reading)

@@ -56,8 +56,8 @@ fn oldest_safe_release() -> Release {
 // Counts the pages that the release can't read, going by the file's bytes.
 fn newer_pages(release: Release) -> Int { count_by_hand(io.read("db/pages"))[release..].sum() }
 
-fn open_from(wanted: Release) -> pager.Pager {
-  pager.open("db", max(wanted, oldest_safe_release()), :writing)
+fn open_from(wanted: Release, access: page_file.Access = :writing) -> pager.Pager {
+  pager.open("db", max(wanted, oldest_safe_release()), access)
 }
 
 fn take_step(edit model: Model, edit hold: Release?, step: Step, stamp: u8) {
@@ -91,7 +91,7 @@ fn take_step(edit model: Model, edit hold: Release?, step: Step, stamp: u8) {
       hold = none
     }
     :clear(wanted) => {
-      expect open_from(wanted).clear() == model.size
+      expect open_from(wanted, :clearing).clear() == model.size
       expect bytes_in_store() == 4096
       model.clear()
     }

@@ -14,7 +14,8 @@ import ./journals { Journal }
 import ./layouts { page_size }
 import ./seals { Damaged, PageId, damaged_page }
 
-pub type Access = reading | writing
+// `clearing` is for a writer that will only clear the store, and so needs none of its tree pages.
+pub type Access = reading | writing | clearing
 
 // `header` is that of the last commit, and `unfinished` is that commit if `file` may lack it.
 pub type PageFile {
@@ -69,12 +70,17 @@ pub fn open(path: Path, access: Access, fuse: Fuse = Fuse(none)) -> PageFile {
   }
 
   pages = folders.pages_path(path)
-  file = if access is :writing { io.open_to_write(pages, create: false) } else { io.open(pages) }
+  file = if access is :reading { io.open(pages) } else { io.open_to_write(pages, create: false) }
   file.lock(shared: access is :reading)
 
   folder = StoreFolder(path, file)
   unfinished = read_journal(folder)
-  header = if unfinished is some(journal) { header_after(file, journal) } else { header_in(file) }
+  header = if unfinished is some(journal) {
+    header_after(file, journal)
+  } else {
+    header_in(file, access)
+  }
+
   PageFile { folder, file, header, unfinished, fuse }
 }
 
@@ -93,9 +99,9 @@ pub spec fn keeps_all_or_none(old_page_count: u32, header: Header) -> Bool {
 
 fn read_journal(folder: StoreFolder) -> Journal? { journals.decode(try folder.read_journal()) }
 
-fn header_in(file: io.File) -> Header {
+fn header_in(file: io.File, access: Access) -> Header {
   header = headers.decode(read_image(file, 0))
-  if file.size() != offset_of(header.page_count) {
+  if access is not :clearing and file.size() != offset_of(header.page_count) {
     fail Damaged { problem: "the page file should have exactly {header.page_count} pages" }
   }
 
@@ -202,7 +208,7 @@ pub fn PageFile.commit(edit self, header: Header, take journal: Journal) {
   // No page is overwritten until the journal is saved, and success isn't reported before that.
   claim before apply(_, _, _, _, _) { StoreFolder.save_journal returned _ }
   claim if succeeds { StoreFolder.save_journal returned _ and apply returned _ }
-  claim never uses files except [save, apply]
+  claim never uses files except [PageFile.cut_excess, save, apply]
 
   // The counts go in the same journal as their pages, and that's the one that's applied.
   claim before save(saved, _) {
@@ -234,6 +240,7 @@ pub fn PageFile.commit(edit self, header: Header, take journal: Journal) {
   journal.add(headers.encode(next))
 
   @fuse.step()
+  if next.page_count == 1 { @cut_excess() }
   save(journal, @folder)
   @header = next
   apply(journal, next.page_count, @folder, @file, edit @fuse) catch failure {
@@ -244,6 +251,17 @@ pub fn PageFile.commit(edit self, header: Header, take journal: Journal) {
       io.Error(cause) => fail Unfinished { cause }
     }
   }
+}
+
+// Cuts off anything past the store's last page, since no journal is accepted beside such a file.
+fn PageFile.cut_excess(self) {
+  claim never uses files except [files.read, io.File.resize, io.File.sync]
+  claim before io.File.resize(_, size) { size >= @header.page_count * page_size }
+
+  if @file.size() <= offset_of(@header.page_count) { return }
+
+  @file.resize(offset_of(@header.page_count))
+  @file.sync()
 }
 
 // Commits the header of a new store, but with the same hold, and gives back the room of every page.

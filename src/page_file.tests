@@ -75,7 +75,7 @@ test "a reader sees an unfinished commit without writing, and a writer finishes 
 
   var store = open("db", :writing)
   store.recover()
-  expect io.list_names("db") == ["pages"] and header_in(store.file) == store.header
+  expect io.list_names("db") == ["pages"] and header_in(store.file, :writing) == store.header
 }
 
 test "whoever can read the page file can read the journal, and nobody else" {
@@ -247,7 +247,7 @@ test "a page file of the wrong size is refused" {
 }
 
 fn clear_store() {
-  var store = open("db", :writing)
+  var store = open("db", :clearing)
   store.recover()
   store.clear()
 }
@@ -308,7 +308,7 @@ test "whatever stops the clear of a file of the wrong size, the next one empties
   io.save("db/pages", io.read("db/pages")[..page_size] + List.filled(each(100, 9 * page_size), 1))
   Disk.garbles_torn_writes = true
   Disk.truncate_always_writes = false
-  (is_power_cut, after, seed) = (each(false, true), each(0..=20), each(0..5))
+  (is_power_cut, after, seed) = (each(false, true), each(0..=20), each(0..10))
   if is_power_cut { Disk.power_loss_after = after } else { Disk.failing_changes = [after] }
   was_cleared = try_to_clear()
   if after == 20 { expect was_cleared }

@@ -133,7 +133,7 @@ pub fn open(folder: Path, release: Release, access: Access, fuse: Fuse = Fuse(no
   var file = page_file.open(folder, access, fuse)
   header = file.header
   if not header.census.admits(release) { fail Unreadable { release, census: header.census } }
-  if access is :writing { file.recover() }
+  if access is not :reading { file.recover() }
   Pager { file, release, write_layout: written_under(header.hold, release), header }
 }
 
