@@ -587,6 +587,26 @@ test "a clear refuses a damaged header or journal, and changes nothing" with sce
   })
 }
 
+// Leaves a store of 8 records with 80 more in its journal, which the page file has no room for.
+fn load_without_room() {
+  _ = output("db run", puts(8, 990))
+  _ = output("db hold 2")
+  main_host().edit_disk((edit disk) => disk.free_bytes = 30 * 4096)
+  load = run_command("db run", input: puts(80, 990).replace("key", "more"))
+  expect load.exit_code == 5 and load.stderr.contains("safe in the journal")
+
+  // That's enough for a journal of one page.
+  main_host().edit_disk((edit disk) => disk.free_bytes = 4104)
+}
+
+test "a clear doesn't need room for a commit that's stuck in the journal" with scenarios {
+  with_store(() => {
+    load_without_room()
+    expect output("db clear") == "cleared 88 records\n" and takes_no_room()
+    expect output("db status") == "{new_status}hold: release 2\n"
+  })
+}
+
 const state: List<Text> = ["db scan", "db status", "db check", "-r 1 db status"]
 
 table Writer | arguments: Str          | input: Str {
