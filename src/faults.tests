@@ -4,7 +4,10 @@ import io
 import system { FakeDisk }
 import ./audit { audit }
 import ./census { Census }
-import ./helpers { Records, bytes_in_store, count_by_hand, edit_as, hold_for, long_key, records_in }
+import ./helpers {
+  Records, bytes_in_store, clear_journal_size, count_by_hand, edit_as, hold_for, long_key,
+  records_in,
+}
 import ./layouts { Layout, Release }
 import ./page_file { Unfinished }
 import ./pager
@@ -91,6 +94,9 @@ fn Step.take(self, value: [u8]) -> Bool {
     :power_cut(after) => Disk.power_loss_after = after
   }
 
+  // Whatever it finds, a clear gets room for nothing but its own journal.
+  if @command is :clear(_) { Fs.free_bytes = clear_journal_size }
+
   is_done = {
     @command.run(value)
     true
@@ -103,6 +109,7 @@ fn Step.take(self, value: [u8]) -> Bool {
     false
   }
 
+  Fs.free_bytes = 1 << 30
   Disk.failing_changes = []
   if @pause is :restart(seed) {
     Disk.restart(Int(seed))

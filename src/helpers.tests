@@ -31,6 +31,9 @@ pub fn records_in(store: Pager) -> Records {
   records
 }
 
+// The size of a journal that has just a header.
+pub const clear_journal_size = 4104
+
 // Adds up the sizes of all the store's files.
 pub fn bytes_in_store() -> Int { io.list("db").sum(entry => entry.stat.size) }
 

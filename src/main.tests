@@ -4,7 +4,7 @@ import server/scenarios {
   CommandResult, HostProcess, check_all_or_nothing, check_concurrent, main_host, read_file_bytes,
   run_command, start_command, wait, write_file,
 }
-import ./helpers { count_by_hand }
+import ./helpers { clear_journal_size, count_by_hand }
 
 // Runs a test's commands on a machine that has an empty store in "db".
 fn with_store(scene: fn()) {
@@ -594,9 +594,7 @@ fn load_without_room() {
   main_host().edit_disk((edit disk) => disk.free_bytes = 30 * 4096)
   load = run_command("db run", input: puts(80, 990).replace("key", "more"))
   expect load.exit_code == 5 and load.stderr.contains("safe in the journal")
-
-  // That's enough for a journal of one page.
-  main_host().edit_disk((edit disk) => disk.free_bytes = 4104)
+  main_host().edit_disk((edit disk) => disk.free_bytes = clear_journal_size)
 }
 
 test "a clear doesn't need room for a commit that's stuck in the journal" with scenarios {

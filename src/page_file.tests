@@ -1,7 +1,7 @@
 import file_details
 import system { FakeDisk }
 import ./census { Census }
-import ./helpers { bytes_in_store }
+import ./helpers { bytes_in_store, clear_journal_size }
 
 with Fs, Disk, FileInfo, FileControl = FakeDisk.new()
 
@@ -317,6 +317,28 @@ test "whatever stops the clear of a file of the wrong size, the next one empties
   if is_power_cut { Disk.restart(seed) }
   if not was_cleared { clear_store() }
   Disk.restart(seed)
+  expect bytes_in_store() == page_size and stored_count() == 0
+}
+
+test "wherever a commit and then a clear stop, the next clear needs room only for its journal" {
+  create("db")
+  fill_store(2)
+  Disk.truncate_always_writes = false
+  Disk.failing_changes = [each(0..=20)]
+  fill_store(5) catch _ {}
+
+  Disk.failing_changes = []
+  before = stored_count()
+  Fs.max_file_size = clear_journal_size
+  Fs.free_bytes = clear_journal_size
+  Disk.failing_changes = [each(0..=20)]
+  _ = try_to_clear()
+  expect stored_count() == 0 or stored_count() == before
+
+  Disk.failing_changes = []
+  Fs.free_bytes = clear_journal_size
+  clear_store()
+  Disk.restart(each(0..5))
   expect bytes_in_store() == page_size and stored_count() == 0
 }
 
