@@ -38,7 +38,8 @@ None.
   are damaged, or whose page file has the wrong size and no journal. It refuses a damaged header or
   journal, and a journal that doesn't match the file. Other commands report a wrong size as damage.
 - `clear` first cuts a page file that's too long to the header's size, and that stands if it then fails.
-- Like any commit, `clear` needs room for its journal, so it fails on a disk that's completely full.
+- Like any commit, `clear` needs room for its journal, so it may fail on a disk that's completely
+  full. It needs none for a commit that's stuck in the journal, whose count and hold it takes.
 - A build from before there was `clear` can't finish one that was killed. If it's from cd22272 or
   later, it reports damage and changes nothing, until this build has opened the store to write. An
   earlier one may damage the store, and isn't supported.
@@ -70,7 +71,8 @@ None.
   Its end commits. Blank lines, and those that start with `#`, are skipped. If a commit can't be
   reported, as when the output is closed, it stands, and the script stops there with exit code 5.
 - After a file error, the commit that was under way may have happened or not. If the disk fills once
-  the journal is saved, the store can be read, but not written until there's room.
+  the journal is saved, the store can be read or cleared, but not edited until there's room.
 - Any command that opens the store to write first finishes a commit that a kill left, even if it
   then refuses its own work. `--kill-at` counts those steps too, and does nothing if its step never comes.
+  But `clear` writes only that commit's header, in one step, unless the commit leaves no other page.
 - A writer waits for all other runs, and a reader waits for a writer.

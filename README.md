@@ -75,6 +75,7 @@ are pages still to convert, edits convert those that they change, and `downgrade
 
 Every release can then open the store, and write to it with no `create`. A held store is still held.
 `clear` also empties a store whose tree pages are damaged, or whose page file has the wrong size.
+It needs room only for its own journal of 4,104 bytes, even if a commit is stuck for lack of room.
 
 Going back to a build of this program from before commit cd22272 isn't supported. After a killed
 `clear`, its writes damage the store, and all that you can then do is `clear` it with this build.

@@ -605,6 +605,32 @@ test "a clear doesn't need room for a commit that's stuck in the journal" with s
   })
 }
 
+// The first step writes the stuck commit's header, and the second saves the clear's journal.
+test "a kill at each step of that clear leaves every record, stuck or not, or none" with scenarios {
+  with_store(() => {
+    load_without_room()
+    records = output("db scan")
+    step = each(1..=7)
+    expect run_command("--kill-at {step} db clear").exit_code == if step < 7 { 137 } else { 0 }
+    expect output("db scan") == if step <= 2 { records } else { "" }
+    _ = output("db check")
+
+    expect output("db clear") == "cleared {if step <= 2 { 88 } else { 0 }} records\n"
+    expect takes_no_room() and output("db status") == "{new_status}hold: release 2\n"
+  })
+}
+
+test "a clear keeps the hold of a commit that a kill left" with scenarios {
+  with_store(() => {
+    _ = output("db run", puts(each(0, 8), 990))
+    _ = output("db hold 2")
+    (command, hold) = each<(Text, Text)>(("hold 1", "hold: release 1\n"), ("unhold", ""))
+    expect run_command("--kill-at 2 db {command}").exit_code == 137
+    _ = output("db clear")
+    expect takes_no_room() and output("db status") == new_status + hold
+  })
+}
+
 const state: List<Text> = ["db scan", "db status", "db check", "-r 1 db status"]
 
 table Writer | arguments: Str          | input: Str {
@@ -631,6 +657,15 @@ test "whatever fails, the state is the old one or the new one" with scenarios {
   set_time_limit(120s)
   writer = each(Writer.all)
   with_mixed_store(() => check_all_or_nothing(writer.arguments, input: writer.input, reads: state))
+}
+
+test "whatever fails in the clear of a stuck commit, the state is the old one or the new one"
+    with scenarios {
+  set_time_limit(120s)
+  with_store(() => {
+    load_without_room()
+    check_all_or_nothing("db clear", reads: state)
+  })
 }
 
 test "two commands at once act as if one ran after the other" with scenarios {

@@ -166,33 +166,69 @@ pub fn PageFile.read(self, id: PageId) -> List<u8> {
   read_image(@file, id)
 }
 
-// Finishes the commit that an earlier run left, if there is one. A writer has to start with this.
+// Finishes the commit that an earlier run left, if there is one. A writer has to start with this,
+// unless it clears the store.
 pub fn PageFile.recover(edit self) {
-  claim before io.File.resize(_, _) { StoreFolder.sync returned _ }
-  claim before io.File.resize(_, size) {
-    old @unfinished is some(journal)
-      and (size == journal.old_page_count() * page_size
-        or size == min(journal.old_page_count(), old @header.page_count) * page_size)
+  claim before rewind(journal, page_count, _, _) {
+    identical(some(journal), old @unfinished) and page_count == old @header.page_count
   }
 
   claim before apply(journal, page_count, _, _, _) {
     identical(some(journal), old @unfinished)
       and page_count == old @header.page_count
-      and any io.File.resize(_, size) returned _ { size == journal.old_page_count() * page_size }
+      and rewind returned _
   }
 
   claim if succeeds and old @unfinished is not none { apply returned _ }
-  claim never uses files except [StoreFolder.sync, io.File.resize, apply]
+  claim never uses files except [rewind, apply]
 
   journal = @unfinished else return
+  rewind(journal, @header.page_count, @folder, @file)
+  apply(journal, @header.page_count, @folder, @file, edit @fuse)
+  @unfinished = none
+}
+
+// Undoes what an unfinished commit, which leaves `page_count` pages, has done to the file's size.
+fn rewind(journal: Journal, page_count: u32, folder: StoreFolder, file: io.File) {
+  claim before io.File.resize(_, _) { StoreFolder.sync returned _ }
+  claim before io.File.resize(_, size) {
+    if page_count < journal.old_page_count() {
+      size == page_count * page_size + 1
+    } else {
+      size == journal.old_page_count() * page_size
+    }
+  }
+
+  claim if succeeds { io.File.resize returned _ }
+  claim never uses files except [StoreFolder.sync, io.File.resize]
 
   // The earlier run may have been killed before the journal's name was durable.
-  @folder.sync()
+  folder.sync()
 
   // If its sync failed, the blocks that it added may never be saved unless they're added anew.
-  // Likewise, those that it cut off may stay on the disk unless they're cut off anew.
-  @file.resize(offset_of(journal.old_page_count()))
-  apply(journal, @header.page_count, @folder, @file, edit @fuse)
+  // Likewise, those that it cut off may stay on the disk unless there's something to cut off anew.
+  // One byte will do for that, and there may be no room for more.
+  file.resize(min(offset_of(journal.old_page_count()), offset_of(page_count) + 1))
+}
+
+// Gives the file just the header of an unfinished commit, which takes no room. That commit's
+// journal stays until the journal of a clear replaces it, and the file then matches either one.
+fn PageFile.recover_header(edit self) {
+  claim before io.File.write_at(_, at, bytes) {
+    rewind returned _
+      and at == 0
+      and old @unfinished is some(journal)
+      and journal.image(0) is some(image)
+      and image.starts_with(bytes)
+  }
+
+  claim if succeeds and old @unfinished is not none { io.File.sync returned _ }
+  claim never uses files except [rewind, io.File.write_at, io.File.sync]
+
+  journal = @unfinished else return
+  rewind(journal, @header.page_count, @folder, @file)
+  write_page(journal, 0, @file, edit @fuse)
+  @file.sync()
   @unfinished = none
 }
 
@@ -265,7 +301,8 @@ fn PageFile.cut_excess(self) {
 }
 
 // Commits the header of a new store, but with the same hold, and gives back the room of every page.
-pub fn PageFile.clear(edit self) {
+// It needs room only for its own journal, even if it finds an unfinished commit.
+pub fn PageFile.clear(take self) {
   // It makes one commit, which leaves no page and no record, and obeys the hold.
   claim before PageFile.commit(_, header, journal) {
     header == Header { hold: old @header.hold } and every id: PageId { journal.image(id) is none }
@@ -273,12 +310,18 @@ pub fn PageFile.clear(edit self) {
 
   claim before PageFile.commit(_, header, _) { header.records == 0 and header.page_count == 1 }
   claim PageFile.commit.calls.size == 1
-  claim never uses files except [PageFile.commit, StoreFolder.sync]
+  claim never uses files except [
+    PageFile.recover,
+    PageFile.recover_header,
+    PageFile.commit,
+    StoreFolder.sync,
+  ]
 
   // Success isn't reported until the journal's removal is durable.
   claim if succeeds { PageFile.commit returned _ and StoreFolder.sync never failed }
   claim after PageFile.commit(_, _, _) returned _ { StoreFolder.sync called }
 
+  if @header.page_count == 1 { @recover() } else { @recover_header() }
   @commit(Header { hold: @header.hold }, @new_journal())
 
   // Otherwise a power cut could bring the journal back, and that takes room too.
@@ -340,13 +383,7 @@ fn apply(journal: Journal, page_count: u32, folder: StoreFolder, file: io.File, 
     }
   }
 
-  for id in journal.page_ids() {
-    image = journal.image(id) else panic("a journal has the pages that it lists")
-
-    // A kill here leaves a torn page, which is the worst that a real one could do.
-    fuse.step_with(() => file.write_at(offset_of(id), image[..page_size / 2]))
-    file.write_at(offset_of(id), image)
-  }
+  for id in journal.page_ids() { write_page(journal, id, file, edit fuse) }
 
   if page_count < journal.old_page_count() {
     fuse.step()
@@ -359,4 +396,12 @@ fn apply(journal: Journal, page_count: u32, folder: StoreFolder, file: io.File, 
   // If a power cut brings the journal back, applying it again does no harm.
   fuse.step()
   folder.remove_journal()
+}
+
+fn write_page(journal: Journal, id: PageId, file: io.File, edit fuse: Fuse) {
+  image = journal.image(id) else panic("a journal has its header, and the pages that it lists")
+
+  // A kill here leaves a torn page, which is the worst that a real one could do.
+  fuse.step_with(() => file.write_at(offset_of(id), image[..page_size / 2]))
+  file.write_at(offset_of(id), image)
 }

@@ -246,11 +246,7 @@ test "a page file of the wrong size is refused" {
   expect open("db", :reading) fails Damaged { .. }
 }
 
-fn clear_store() {
-  var store = open("db", :clearing)
-  store.recover()
-  store.clear()
-}
+fn clear_store() { open("db", :clearing).clear() }
 
 // Returns whether the clear reported success.
 fn try_to_clear() -> Bool {
@@ -320,6 +316,12 @@ test "whatever stops the clear of a file of the wrong size, the next one empties
   expect bytes_in_store() == page_size and stored_count() == 0
 }
 
+// Leaves room for a clear's journal, and none for the page file to grow, even by a hole.
+fn leave_room_for_clear() {
+  Fs.free_bytes = clear_journal_size
+  Fs.max_file_size = max(io.open("db/pages").size(), clear_journal_size)
+}
+
 test "wherever a commit and then a clear stop, the next clear needs room only for its journal" {
   create("db")
   fill_store(2)
@@ -329,14 +331,13 @@ test "wherever a commit and then a clear stop, the next clear needs room only fo
 
   Disk.failing_changes = []
   before = stored_count()
-  Fs.max_file_size = clear_journal_size
-  Fs.free_bytes = clear_journal_size
+  leave_room_for_clear()
   Disk.failing_changes = [each(0..=20)]
   _ = try_to_clear()
   expect stored_count() == 0 or stored_count() == before
 
   Disk.failing_changes = []
-  Fs.free_bytes = clear_journal_size
+  leave_room_for_clear()
   clear_store()
   Disk.restart(each(0..5))
   expect bytes_in_store() == page_size and stored_count() == 0

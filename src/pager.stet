@@ -133,7 +133,7 @@ pub fn open(folder: Path, release: Release, access: Access, fuse: Fuse = Fuse(no
   var file = page_file.open(folder, access, fuse)
   header = file.header
   if not header.census.admits(release) { fail Unreadable { release, census: header.census } }
-  if access is not :reading { file.recover() }
+  if access is :writing { file.recover() }
   Pager { file, release, write_layout: written_under(header.hold, release), header }
 }
 
@@ -432,7 +432,6 @@ pub fn Pager.clear(take self) -> Size {
   claim PageFile.read never called
 
   records = @header.records
-  var file = take @file
-  file.clear()
+  (take @file).clear()
   records
 }

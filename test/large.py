@@ -6,6 +6,7 @@ The page file is checked by a reader of its own here, which shares no code with 
 import os
 import random
 import re
+import resource
 import struct
 import subprocess
 import time
@@ -15,8 +16,13 @@ PAGE = 4096
 RECORDS = 200_000
 
 
-def run(*arguments, script=b"", expect=0):
-    result = subprocess.run([PROGRAM, "db", *arguments], input=script, capture_output=True)
+def run(*arguments, script=b"", expect=0, max_file_size=None):
+    def limit_files():
+        if max_file_size is not None:
+            resource.setrlimit(resource.RLIMIT_FSIZE, (max_file_size, max_file_size))
+
+    command = [PROGRAM, "db", *arguments]
+    result = subprocess.run(command, input=script, capture_output=True, preexec_fn=limit_files)
     assert result.returncode == expect, (arguments, result.returncode, result.stderr)
     return result.stdout
 
@@ -158,3 +164,10 @@ run("run", script=puts(model))
 assert run("clear") == b"cleared %d records\n" % len(model)
 assert file_sizes() == {"pages": PAGE} and check_store() == {}
 assert run("-r", "1", "status").endswith(b"hold: release 1\n")
+
+# A clear needs no room for a commit that's stuck in the journal, and counts its records.
+run("run", script=puts(model))
+more = {b"more:%d" % n: b"v" * 100 for n in range(20_000)}
+run("run", script=puts(more), expect=5, max_file_size=file_sizes()["pages"] + 2 * PAGE)
+assert run("clear", max_file_size=PAGE + 8) == b"cleared %d records\n" % (len(model) + len(more))
+assert file_sizes() == {"pages": PAGE} and check_store() == {}
