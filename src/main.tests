@@ -798,3 +798,33 @@ test "whenever its store is replaced, a command neither reads nor changes the ne
       or (replaced is not none and result.exit_code == 5 and result.stdout == "")
   })
 }
+
+const busy = "pagestore: the store is busy, and readers have kept this command waiting for 30s\n"
+
+test "a reader that starts while a writer waits goes after it" with scenarios {
+  with_store(() => {
+    _ = output("db put ann hello")
+    var readers = List<HostProcess>()
+    clear = while_waiting("db clear", () => {
+      readers.push(start_command("db get ann"))
+      wait(1s)
+    })
+
+    expect clear.wait_for_exit(1s) == 0 and readers[0].wait_for_exit(1s) == 1
+  })
+}
+
+test "a writer gives up on a reader after 30 seconds, and lets other readers in" with scenarios {
+  with_store(() => {
+    expect run_command("--kill-at 3 db put ann hello").exit_code == 137
+    before = files_in("db")
+    writer = while_waiting("db {each("delete ann", "clear", "downgrade 1", "hold 1")}", () => {
+      reader = start_command("db get ann")
+      expect reader.wait_for_exit(28.5s) is none
+      expect reader.wait_for_exit(1s) == 0 and reader.stdout() == "hello\n"
+    })
+
+    expect writer.exit_code() == 5 and writer.stdout() == "" and writer.stderr() == busy
+    expect files_in("db") == before
+  })
+}
