@@ -828,3 +828,56 @@ test "a writer gives up on a reader after 30 seconds, and lets other readers in"
     expect files_in("db") == before
   })
 }
+
+// A command starts, and then an earlier build goes on reading or writing for a while.
+data Phase { is_put: Bool, is_held_to_write: Bool, length: PhaseLength }
+type Phases = List<Phase> where it.size <= 5
+
+// No sum of these is near 30 seconds.
+table PhaseLength | seconds: Int {
+  short           | 1
+  medium          | 17
+  long            | 33
+}
+
+// Keeps the page file locked through all the phases, and returns their commands.
+fn play(phases: [Phase]) -> List<HostProcess> {
+  pages = io.open_to_write("db/pages")
+  var commands = List<HostProcess>()
+  for at, phase in phases {
+    // The lock may be lost as its kind changes, so nobody may try for it just then.
+    for command in commands { command.signal(:stop) }
+    pages.lock(shared: not phase.is_held_to_write)
+    for command in commands { command.signal(:cont) }
+
+    commands.push(start_command(if phase.is_put { "db put key{at} v" } else { "db scan" }))
+    wait(1s * phase.length.seconds)
+  }
+
+  commands
+}
+
+test "in any line of commands, no reader passes a writer, and only readers make one give up" (
+  phases: Phases,
+) with scenarios {
+  set_time_limit(120s)
+  with_store(() => {
+    commands = main_host().run_function(() => play(phases) catch e { panic("{e}") })
+    var written = ""
+    for at, command in commands {
+      exit_code = command.wait_for_exit(5s)
+      reading =
+        phases[at..].sum(phase => if phase.is_held_to_write { 0 } else { phase.length.seconds })
+      if not phases[at].is_put {
+        expect exit_code == 0 and command.stdout().starts_with(written)
+      } else if reading > 30 {
+        expect exit_code == 5 and command.stderr().ends_with(busy)
+      } else {
+        expect exit_code == 0
+        written.add("key{at} v\n")
+      }
+    }
+
+    expect output("db scan") == written
+  })
+}
