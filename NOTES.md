@@ -75,4 +75,8 @@ None.
 - Any command that opens the store to write first finishes a commit that a kill left, even if it
   then refuses its own work. `--kill-at` counts those steps too, and does nothing if its step never comes.
   But `clear` writes only that commit's header, in one step, unless the commit leaves no other page.
-- A writer waits for all other runs, and a reader waits for a writer.
+- Only the time that readers have the store counts toward a writer's 30 seconds, and it adds up over
+  the whole wait. Writers aren't served in order. A waiting writer that's suspended keeps later
+  readers waiting.
+- `create`, and each change to a name in the folder, locks the folder for a moment, as `flock` would.
+  So a writer needs permission to list the folder, though a reader doesn't.

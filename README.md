@@ -112,7 +112,8 @@ Going back to a build of this program from before commit cd22272 isn't supported
   `pagestore STORE help put`.
 - In a script and in a list of keys or records, `\xHH` is a byte and `\\` is a backslash.
 - The exit code is 1 for a missing key, a blocked rollback or a refused hold, 2 for bad input, 3 if
-  the release can't open the store, 4 for damage, 5 for a file error, and 137 after `--kill-at`.
+  the release can't open the store, 4 for damage, 5 for a file error or a store that's busy or has
+  been replaced, and 137 after `--kill-at`.
 
 ## Layouts
 
@@ -128,6 +129,17 @@ src/headers.stet and src/journals.stet.
 On a small Linux machine, a million records of 120 bytes load in random order in 1.6 s, and
 downgrade in 0.5 s and 45 MB. A script, and the pages that one commit changes, are held in memory,
 so that load takes 510 MB. Clearing them takes 0.05 s.
+
+## Commands at the same time
+
+Readers run together, and need no permission to write. A writer has the store to itself. A reader that
+starts while a writer is waiting goes after it. Any command waits for a writer with no limit, but a
+writer that has waited 30 seconds for readers says that the store is busy, changes nothing and exits 5.
+So pipe a long `scan` into `run`, and not into a `delete` for each key.
+
+Earlier builds and this one keep each other out, but only this one's commands keep to that order.
+It takes a disk whose `flock` and byte-range locks are independent, as Linux's local disks are and
+NFS and a Mac's aren't.
 
 ## Replacing a store
 

@@ -17,6 +17,7 @@ import ./rollback { Refused }
 import ./script { BadLine }
 import ./seals { Damaged }
 import ./tree { BadRecord }
+import ./turns { Busy, max_wait_for_readers }
 import ./walk
 
 // Every command gets its store from pager.open, which is where a release is refused, as the
@@ -227,6 +228,10 @@ fn main() -> u8 {
       )
       Damaged(damage) => complain(:damaged, "the store is damaged: {damage.problem}")
       OutOfPages(_) => complain(:disk_error, "the store has no page numbers left")
+      Busy(_) => complain(
+        :disk_error,
+        "the store is busy, and readers have kept this command waiting for {max_wait_for_readers}",
+      )
       Replaced(_) =>
         complain(:disk_error, "the store was removed or replaced while this command ran")
       Unfinished(commit) => complain(

@@ -881,3 +881,26 @@ test "in any line of commands, no reader passes a writer, and only readers make 
     expect output("db scan") == written
   })
 }
+
+test "a reader doesn't wait for other readers, or for a writer that came after it" with scenarios {
+  with_store(() => {
+    first = while_waiting("db put ann 1", () => {
+      reader = start_command("db scan")
+      wait(20s)
+      second = start_command("db put bo 2")
+      expect reader.wait_for_exit(10s) == 0 and second.exit_code() is none
+    })
+
+    expect first.exit_code() == 5 and output("db scan") == "bo 2\n"
+  })
+}
+
+test "a writer that's killed as it waits holds nobody up" with scenarios {
+  with_store(() => main_host().run_function(() => {
+    _reader = io.lock("db/pages", shared: true) catch e { panic("{e}") }
+    writer = start_command("db put ann 1")
+    wait(1s)
+    writer.signal(:kill)
+    expect start_command("db scan").wait_for_exit(1s) == 0
+  }))
+}

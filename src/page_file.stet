@@ -13,6 +13,7 @@ import ./headers { Header }
 import ./journals { Journal }
 import ./layouts { page_size }
 import ./seals { Damaged, PageId, damaged_page }
+import ./turns
 
 // `clearing` is for a writer that will only clear the store, and so needs none of its tree pages.
 pub type Access = reading | writing | clearing
@@ -38,9 +39,8 @@ pub fn open(path: Path, access: Access, fuse: Fuse = Fuse(none)) -> PageFile {
   claim StoreFolder.save_journal never called, StoreFolder.remove_journal never called
 
   // Neither file is read before the lock is held, and only readers share that.
-  claim before read_journal(_) { io.File.lock returned _ }
-  claim before read_image(_, _) { io.File.lock returned _ }
-  claim before io.File.lock(_, _, is_shared) { is_shared == (access is :reading) }
+  claim before read_journal(_) { has_turn(access) }
+  claim before read_image(_, _) { has_turn(access) }
 
   // The header, and so the counts, come from the journal if there is one, and else from page 0.
   claim if succeeds {
@@ -71,7 +71,7 @@ pub fn open(path: Path, access: Access, fuse: Fuse = Fuse(none)) -> PageFile {
 
   pages = folders.pages_path(path)
   file = if access is :reading { io.open(pages) } else { io.open_to_write(pages, create: false) }
-  file.lock(shared: access is :reading)
+  if access is :reading { turns.wait_to_read(file) } else { turns.wait_to_write(file) }
 
   folder = StoreFolder(path, file)
   unfinished = read_journal(folder)
@@ -82,6 +82,10 @@ pub fn open(path: Path, access: Access, fuse: Fuse = Fuse(none)) -> PageFile {
   }
 
   PageFile { folder, file, header, unfinished, fuse }
+}
+
+spec fn has_turn(access: Access) -> Bool {
+  if access is :reading { turns.wait_to_read returned _ } else { turns.wait_to_write returned _ }
 }
 
 // Whether the journal has each page that a file of this size has beyond those from before the
