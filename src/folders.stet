@@ -48,6 +48,12 @@ fn StoreFolder.confirm_in(self, folder: io.Folder) {
   @confirm(folder.stat(@real_pages_name(folder)))
 }
 
+// Whether the page file has been found in the folder since that was last locked.
+spec fn is_confirmed() -> Bool {
+  io.Folder.lock returned _
+    and after io.Folder.lock(_, _, _) returned _ { StoreFolder.confirm_in returned _ }
+}
+
 fn StoreFolder.change<T: Owned>(self, make_change: fn(io.Folder) -> T fails io.Error) -> T {
   folder = @open()
   _lock = folder.lock()
@@ -82,15 +88,26 @@ fn StoreFolder.open_journal_by_path(self) -> io.File? {
 // Saves the journal durably, whole or not at all.
 pub fn StoreFolder.save_journal(self, body: [u8], checksum: [u8]) {
   // It writes only to the draft, and renames that only once it's whole and synced.
-  claim before io.Folder.create_new(_, name, _, _, _) { name == draft_name }
+  claim before io.Folder.create_new(_, name, _, _, _) { name == draft_name and is_confirmed() }
   claim before io.Folder.remove(_, name, _) { name == draft_name }
   claim before io.Folder.rename(_, from, to, _, _) {
-    from == draft_name and to == journal_name and io.File.sync returned _
+    from == draft_name and to == journal_name and io.File.sync returned _ and is_confirmed()
   }
 
   claim before io.File.sync(_) { io.File.add.calls.size == 2 and io.File.add never failed }
   claim before io.Folder.sync(_, _) { io.Folder.rename returned _ }
   claim if succeeds { io.Folder.sync returned _ }
+  claim never uses files except [
+    files.read,
+    io.Folder.open_to_edit,
+    io.Folder.lock,
+    io.Folder.remove,
+    io.Folder.create_new,
+    io.File.add,
+    io.File.sync,
+    io.Folder.rename,
+    io.Folder.sync,
+  ]
 
   draft = @change(folder => {
     folder.remove(draft_name, durable: false)  // A kill may have left one.
@@ -125,7 +142,7 @@ fn StoreFolder.discard(self, draft: io.File) {
 
 // The removal isn't durable until `sync`.
 pub fn StoreFolder.remove_journal(self) {
-  claim before io.Folder.remove(_, name, _) { name == journal_name }
+  claim before io.Folder.remove(_, name, _) { name == journal_name and is_confirmed() }
   claim if succeeds { io.Folder.remove returned _ }
 
   @change(folder => folder.remove(journal_name, durable: false))

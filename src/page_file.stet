@@ -36,11 +36,15 @@ pub fn create(folder: Path) { folders.create(folder, headers.encode(Header {})) 
 pub fn open(path: Path, access: Access, fuse: Fuse = Fuse(none)) -> PageFile {
   claim io.File.write_at never called, io.File.resize never called
   claim io.save_with never called, io.remove never called, io.rename never called
-  claim StoreFolder.save_journal never called, StoreFolder.remove_journal never called
+  claim io.Folder.create_new never called, io.Folder.remove never called
+  claim io.Folder.rename never called
 
   // Neither file is read before the lock is held, and only readers share that.
   claim before read_journal(_) { has_turn(access) }
   claim before read_image(_, _) { has_turn(access) }
+  claim before io.File.lock(_, _, is_shared) {
+    if access is :reading { is_shared }
+  }
 
   // The header, and so the counts, come from the journal if there is one, and else from page 0.
   claim if succeeds {
@@ -226,6 +230,10 @@ fn PageFile.recover_header(edit self) {
       and image.starts_with(bytes)
   }
 
+  claim before io.File.sync(_) {
+    old @unfinished is some(journal) and was_written(old @file, 0, journal.image(0))
+  }
+
   claim if succeeds and old @unfinished is not none { io.File.sync returned _ }
   claim never uses files except [rewind, io.File.write_at, io.File.sync]
 
@@ -313,7 +321,7 @@ pub fn PageFile.clear(take self) {
   }
 
   claim before PageFile.commit(_, header, _) { header.records == 0 and header.page_count == 1 }
-  claim PageFile.commit.calls.size == 1
+  claim PageFile.commit.calls.size <= 1
   claim never uses files except [
     PageFile.recover,
     PageFile.recover_header,
@@ -334,6 +342,7 @@ pub fn PageFile.clear(take self) {
 
 fn save(journal: Journal, folder: StoreFolder) {
   claim if succeeds { StoreFolder.save_journal returned _ }
+  claim never uses files except [StoreFolder.save_journal]
 
   folder.save_journal(journal.bytes, journal.checksum())
 }

@@ -26,6 +26,7 @@ pub fn wait_to_read(file: io.File) {
 
 pub fn wait_to_write(file: io.File) {
   claim if succeeds { last try_lock(_, is_shared) returned true and not is_shared }
+  claim before io.File.unlock(_) { try_lock(shared: false) never returned true }
 
   if try_lock(file, shared: false) { return }
 
@@ -51,6 +52,8 @@ fn wait_for_writer(file: io.File) -> Duration {
 }
 
 fn try_lock(file: io.File, shared: Bool) -> Bool {
+  claim if succeeds and result { io.File.lock(shared: shared) returned _ }
+
   file.lock(0s, shared) catch io.Error { reason: :busy, .. } { return false }
   true
 }
