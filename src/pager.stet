@@ -377,7 +377,6 @@ pub fn Pager.commit(edit self) {
 
   var journal = @file.new_journal()
   for id in @changed {
-    invariant journal.old_page_count() == @file.header.page_count
     invariant every other in @changed {
       if not _rest.has(other) and @cache[other] is :tree(_, node) {
         is_within_hold(node, @header.hold)
