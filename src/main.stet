@@ -91,6 +91,7 @@ fn Session.open(self, access: Access) -> Pager {
 fn run(session: Session, command: Command) -> Exit {
   claim if command is not :hold(_) and command is not :unhold { Pager.commit_hold never called }
   claim if command is not :clear { Pager.clear never called }
+  claim before Session.open(_, access) { (access is :clearing) == (command is :clear) }
   claim before io.write_stdout(_) {
     if command is :clear { Pager.clear returned _ }
   }
