@@ -24,6 +24,8 @@ None.
 12. No command changes a store other than the one it opened, or reads its files.
 13. A `put` or `delete` that exits 0 has made its edit, unless help was asked for before the
     command's name.
+14. A `clear` that reports success leaves no record, 4,096 bytes and the same hold, whatever state
+    it found.
 
 ## Other rules
 - There are three layouts and three releases, with the limits in README.md. Release N reads layouts

@@ -146,8 +146,9 @@ NFS and a Mac's aren't.
 You can remove a store and `create` another, or move another folder into its place, while commands
 are running. Each finishes on the store that it opened, or exits 5, and leaves the new one alone.
 
-Don't copy or move files over those of a running store, or into its folder. That can damage the
-store, so stop its commands first.
+Copying over a running store's files can damage it, so stop its commands first. Do the same before you
+fill its emptied folder by hand, or by an earlier build's `create`. A running command checks for that,
+but can miss files that arrive in the instant between its check and its next change.
 
 ## Damage that may go unnoticed
 
@@ -202,6 +203,9 @@ Proved:
 - **The bytes.** A page in any layout, a header whose counts add up and a journal each read back as
   they were written. A page or a header is decoded only if its checksum and its position are right,
   and no bytes make those two decoders panic. That a checksum notices damage is only tested.
+- **Locks.** Neither file is read until the command has the store's lock, which is shared for a reader
+  and exclusive for a writer. A journal is saved or removed only after the folder has been locked and
+  then checked for the command's own page file. That the check is right is only tested.
 - **The order of a commit.** No page is overwritten until the journal is durably saved. The journal
   is removed only after each of its pages has been written whole and in its place, and a sync has
   followed the last write. A script's commit isn't reported until all that is done, and a put, a
@@ -224,12 +228,16 @@ Only tested:
 - That the journal's file holds the journal, and has the page file's permissions.
 - That the formats are the documented ones, and that the count of records and the free list are right.
 - That valid edits and downgrades succeed, and that the lock keeps runs apart.
+- That readers go after a waiting writer, and when a writer gives up.
+- That `clear` empties a page file of the wrong size, and needs no room for a stuck commit.
+- That a `-h` in place of a key or a value is refused.
 
 The tests compare generated histories with a plain map and with a recount of the file's bytes,
 simulate kills, power cuts and failing disks, alone and one after another, and try stores whose
 pages are out of date or contradict each other.
 test/large.py sends real SIGKILLs to a store of 200,000 records, and checks the file with a reader
-of its own.
+of its own. One test replaces the store before each of a command's file operations, and
+test/races.py tries that and the order of waiting commands with real processes.
 
 The terms that the claims use are in src/pager.stet and src/tallies.stet, and
 `stet prove --list-claims` lists the claims.

@@ -32,7 +32,7 @@ pub data Unfinished { cause: io.Error }
 
 pub fn create(folder: Path) { folders.create(folder, headers.encode(Header {})) }
 
-// Waits until no other run is writing, and for a writer, until none is reading. It changes nothing.
+// Waits for this run's turn, as turns.stet describes. It changes nothing.
 pub fn open(path: Path, access: Access, fuse: Fuse = Fuse(none)) -> PageFile {
   claim io.File.write_at never called, io.File.resize never called
   claim io.save_with never called, io.remove never called, io.rename never called
