@@ -19,13 +19,11 @@ None.
    one, with every record kept and every count exact.
 10. After a kill in `clear`, the store has all of its records or none of them, and `check` passes
     if it did before. If it has none, the room comes back with the next write at the latest.
-11. Once `clear` has reported success, the records stay gone, and the store takes no more room than
-    a new one until it's written again, even after a power cut.
+11. A `clear` that reports success leaves no record, 4,096 bytes and the same hold, whatever state
+    it found. The store stays so until it's written again, even after a power cut.
 12. No command changes a store other than the one it opened, or reads its files.
 13. A `put` or `delete` that exits 0 has made its edit, unless help was asked for before the
     command's name.
-14. A `clear` that reports success leaves no record, 4,096 bytes and the same hold, whatever state
-    it found.
 
 ## Other rules
 - There are three layouts and three releases, with the limits in README.md. Release N reads layouts
@@ -36,12 +34,11 @@ None.
 - A sealed but out-of-date page, and another store's journal, need be noticed only as far as
   README.md says.
 - `hold`, `unhold` and `clear` each make one commit, even if the store is already as they'd leave it.
-- `clear` prints the header's count of records, with no commas. It empties a store whose tree pages
-  are damaged, or whose page file has the wrong size and no journal. It refuses a damaged header or
-  journal, and a journal that doesn't match the file. Other commands report a wrong size as damage.
-- `clear` first cuts a page file that's too long to the header's size, and that stands if it then fails.
-- Like any commit, `clear` needs room for its journal, so it may fail on a disk that's completely
-  full. It needs none for a commit that's stuck in the journal, whose count and hold it takes.
+- `clear` needs a sound header, and room for its own journal. It needs no tree page, no right size of
+  the page file, and no room for a commit that's stuck in the journal, whose count and hold it takes.
+  It refuses a journal that's damaged or doesn't match the file. It first cuts a page file that's too
+  long to the header's size, and that stands if it then fails. It prints the header's count of
+  records, with no commas. Other commands report a wrong size as damage.
 - A build from before there was `clear` can't finish one that was killed. If it's from cd22272 or
   later, it reports damage and changes nothing, until this build has opened the store to write. An
   earlier one may damage the store, and isn't supported.
