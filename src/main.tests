@@ -229,6 +229,32 @@ test "a store in all three layouts says what blocks each release" with scenarios
   })
 }
 
+test "a feed too large for release 1 goes back to release 2, through a kill" with scenarios {
+  with_store(() => {
+    (video, photo, filler) = ("v".repeat(1995), "p".repeat(1995), "z".repeat(40))
+    script = "# a feed\n\nput video {video}\nput a\\x20b two  words\r\nput c\ncommit\n"
+      + "put z {filler}\nput photo {photo}\ndelete missing\n"
+    expect output("db run", script) == "committed 1\ncommitted 2\n"
+    expect run_command("db blockers 2") == CommandResult {
+      exit_code: 1,
+      stdout: "1 page to convert for release 2, and 1 of them to split\n",
+    }
+
+    expect run_command("db downgrade 1") == CommandResult {
+      ..failure(1, "the downgrade wasn't started, because 2 records can't fit"),
+      stdout: "too large: photo has 2000 bytes, and layout 1 takes at most 1000\n"
+        + "too large: video has 2000 bytes, and layout 1 takes at most 1000\n",
+    }
+
+    expect run_command("--kill-at 2 db downgrade 2") == CommandResult { exit_code: 137 }
+    expect output("--release 2 db scan")
+      == "a\\x20b two  words\nc \nphoto {photo}\nvideo {video}\nz {filler}\n"
+    expect output("--release 2 db downgrade 2")
+      == "converted 0 pages, and release 2 can open the store\n"
+    expect output("--release 2 db check") == "every page is sound, and the counts are exact\n"
+  })
+}
+
 test "a hold is set, kept through a refusal, obeyed and removed" with scenarios {
   with_store(() => {
     expect output("db run", "put ann hello\nput photo {"0".repeat(1500)}\n") == "committed 1\n"
