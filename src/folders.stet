@@ -7,6 +7,7 @@
 // created between that check and the change.
 import file_details
 import io
+import ./journals { Journal }
 
 const pages_name = "pages"
 const journal_name = "journal"
@@ -86,7 +87,7 @@ fn StoreFolder.open_journal_by_path(self) -> io.File? {
 }
 
 // Saves the journal durably, whole or not at all.
-pub fn StoreFolder.save_journal(self, body: [u8], checksum: [u8]) {
+pub fn StoreFolder.save_journal(self, journal: Journal) {
   // It writes only to the draft, and renames that only once it's whole and synced.
   claim before io.Folder.create_new(_, name, _, _, _) { name == draft_name and is_confirmed() }
   claim before io.Folder.remove(_, name, _) { name == draft_name }
@@ -118,8 +119,8 @@ pub fn StoreFolder.save_journal(self, body: [u8], checksum: [u8]) {
   })
 
   {
-    draft.add(body)
-    draft.add(checksum)
+    draft.add(journal.bytes)
+    draft.add(journal.checksum())
     draft.sync()
     @change(folder => folder.rename(draft_name, journal_name, durable: false))
   } catch failure {

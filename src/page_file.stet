@@ -177,33 +177,40 @@ pub fn PageFile.read(self, id: PageId) -> List<u8> {
 // Finishes the commit that an earlier run left, if there is one. A writer has to start with this,
 // unless it clears the store.
 pub fn PageFile.recover(edit self) {
-  claim before rewind(journal, page_count, _, _) {
-    identical(some(journal), old @unfinished) and page_count == old @header.page_count
+  claim before PageFile.rewind(file) { file.has_same_commit(old self) }
+  claim before PageFile.apply(file) {
+    file.has_same_commit(old self) and PageFile.rewind returned _
   }
 
-  claim before apply(journal, page_count, _, _, _) {
-    identical(some(journal), old @unfinished)
-      and page_count == old @header.page_count
-      and rewind returned _
-  }
+  claim if succeeds and old @unfinished is not none { PageFile.apply returned _ }
+  claim never uses files except [PageFile.rewind, PageFile.apply]
 
-  claim if succeeds and old @unfinished is not none { apply returned _ }
-  claim never uses files except [rewind, apply]
+  if @unfinished is none { return }
 
-  journal = @unfinished else return
-  rewind(journal, @header.page_count, @folder, @file)
-  apply(journal, @header.page_count, @folder, @file, edit @fuse)
-  @unfinished = none
+  @rewind()
+  @apply()
 }
 
-// Undoes what an unfinished commit, which leaves `page_count` pages, has done to the file's size.
-fn rewind(journal: Journal, page_count: u32, folder: StoreFolder, file: io.File) {
+spec fn PageFile.has_same_commit(self, other: PageFile) -> Bool {
+  identical(@unfinished, other.unfinished) and @header == other.header
+}
+
+fn PageFile.journal(self) -> read Journal {
+  proved require @unfinished is not none
+
+  @unfinished else panic("a commit is unfinished")
+}
+
+// Undoes what the unfinished commit has done to the file's size.
+fn PageFile.rewind(self) {
+  proved require @unfinished is not none
+
   claim before io.File.resize(_, _) { StoreFolder.sync returned _ }
   claim before io.File.resize(_, size) {
-    if page_count < journal.old_page_count() {
-      size == page_count * page_size + 1
+    if @header.page_count < @journal().old_page_count() {
+      size == @header.page_count * page_size + 1
     } else {
-      size == journal.old_page_count() * page_size
+      size == @journal().old_page_count() * page_size
     }
   }
 
@@ -211,19 +218,19 @@ fn rewind(journal: Journal, page_count: u32, folder: StoreFolder, file: io.File)
   claim never uses files except [StoreFolder.sync, io.File.resize]
 
   // The earlier run may have been killed before the journal's name was durable.
-  folder.sync()
+  @folder.sync()
 
   // If its sync failed, the blocks that it added may never be saved unless they're added anew.
   // Likewise, those that it cut off may stay on the disk unless there's something to cut off anew.
   // One byte will do for that, and there may be no room for more.
-  file.resize(min(offset_of(journal.old_page_count()), offset_of(page_count) + 1))
+  @file.resize(min(offset_of(@journal().old_page_count()), offset_of(@header.page_count) + 1))
 }
 
 // Gives the file just the header of an unfinished commit, which takes no room. That commit's
 // journal stays until the journal of a clear replaces it, and the file then matches either one.
 fn PageFile.recover_header(edit self) {
   claim before io.File.write_at(_, at, bytes) {
-    rewind returned _
+    PageFile.rewind returned _
       and at == 0
       and old @unfinished is some(journal)
       and journal.image(0) is some(image)
@@ -235,11 +242,12 @@ fn PageFile.recover_header(edit self) {
   }
 
   claim if succeeds and old @unfinished is not none { io.File.sync returned _ }
-  claim never uses files except [rewind, io.File.write_at, io.File.sync]
+  claim never uses files except [PageFile.rewind, io.File.write_at, io.File.sync]
 
-  journal = @unfinished else return
-  rewind(journal, @header.page_count, @folder, @file)
-  write_page(journal, 0, @file, edit @fuse)
+  if @unfinished is none { return }
+
+  @rewind()
+  @write_page(0)
   @file.sync()
   @unfinished = none
 }
@@ -254,12 +262,15 @@ pub fn PageFile.commit(edit self, header: Header, take journal: Journal) {
   proved require keeps_all_or_none(@header.page_count, header)
 
   // No page is overwritten until the journal is saved, and success isn't reported before that.
-  claim before apply(_, _, _, _, _) { StoreFolder.save_journal returned _ }
-  claim if succeeds { StoreFolder.save_journal returned _ and apply returned _ }
-  claim never uses files except [PageFile.cut_excess, save, apply]
+  claim before PageFile.apply(_) { StoreFolder.save_journal returned _ }
+  claim if succeeds {
+    StoreFolder.save_journal returned _ and PageFile.apply returned _
+  }
+
+  claim never uses files except [PageFile.cut_excess, StoreFolder.save_journal, PageFile.apply]
 
   // The counts go in the same journal as their pages, and that's the one that's applied.
-  claim before save(saved, _) {
+  claim before StoreFolder.save_journal(_, saved) {
     every id: PageId {
       if id == 0 {
         saved.image(0) == headers.encode(Header { ..header, commits: old @header.commits + 1 })
@@ -270,14 +281,16 @@ pub fn PageFile.commit(edit self, header: Header, take journal: Journal) {
   }
 
   // No commit locks the next run out: the header that it saves is one that `open` accepts.
-  claim before save(saved, _) {
+  claim before StoreFolder.save_journal(_, saved) {
     saved.image(0) is some(image)
       and headers.decode(image).census == header.census
       and headers.decode(image).hold == header.hold
   }
 
-  claim before apply(applied, page_count, _, _, _) {
-    last save(saved, _) returned _ and identical(saved, applied) and page_count == header.page_count
+  claim before PageFile.apply(file) {
+    last StoreFolder.save_journal(_, saved) returned _
+      and identical(file.unfinished, some(saved))
+      and file.header.page_count == header.page_count
   }
 
   // An edit gets here with such a header if it followed a damaged link.
@@ -289,10 +302,10 @@ pub fn PageFile.commit(edit self, header: Header, take journal: Journal) {
 
   @fuse.step()
   if next.page_count == 1 { @cut_excess() }
-  save(journal, @folder)
+  @folder.save_journal(journal)
   @header = next
-  apply(journal, next.page_count, @folder, @file, edit @fuse) catch failure {
-    @unfinished = journal
+  @unfinished = journal
+  @apply() catch failure {
     match failure {
       // The sync of a page file that has been removed says that it's missing.
       Replaced(_) | io.Error { reason: :missing, .. } => fail Replaced {}
@@ -340,25 +353,23 @@ pub fn PageFile.clear(take self) {
   @folder.sync()
 }
 
-fn save(journal: Journal, folder: StoreFolder) {
-  claim if succeeds { StoreFolder.save_journal returned _ }
-  claim never uses files except [StoreFolder.save_journal]
-
-  folder.save_journal(journal.bytes, journal.checksum())
-}
-
 spec fn was_written(file: io.File, id: PageId, image: [u8]?) -> Bool {
   any io.File.write_at(written, at, bytes) returned _ {
     written.name == file.name and at == id * page_size and image == bytes
   }
 }
 
-// Leaves the file with the journal's pages, and with `page_count` pages in all.
-fn apply(journal: Journal, page_count: u32, folder: StoreFolder, file: io.File, edit fuse: Fuse) {
+// Finishes the unfinished commit, by putting its pages in the file and removing its journal.
+fn PageFile.apply(edit self) {
+  proved require @unfinished is not none
+
+  spec journal = old @journal()
+  spec page_count = old @header.page_count
+
   // The journal stays until each of its pages has been written whole and in its place, and a sync
   // has followed the last write.
   claim before StoreFolder.remove_journal(_) {
-    every id in journal.page_ids() { was_written(file, id, journal.image(id)) }
+    every id in journal.page_ids() { was_written(old @file, id, journal.image(id)) }
   }
 
   claim before StoreFolder.remove_journal(_) {
@@ -366,7 +377,7 @@ fn apply(journal: Journal, page_count: u32, folder: StoreFolder, file: io.File, 
   }
 
   claim before io.File.write_at(_, _, _) { io.File.sync never called }
-  claim before io.File.sync(synced) { synced.name == file.name }
+  claim before io.File.sync(synced) { synced.name == old @file.name }
   claim if succeeds { StoreFolder.remove_journal returned _ }
   claim never uses files except [
     io.File.write_at,
@@ -383,7 +394,7 @@ fn apply(journal: Journal, page_count: u32, folder: StoreFolder, file: io.File, 
 
   claim before io.File.resize(cut, size) {
     page_count < journal.old_page_count()
-      and cut.name == file.name
+      and cut.name == old @file.name
       and size == page_count * page_size
   }
 
@@ -396,25 +407,26 @@ fn apply(journal: Journal, page_count: u32, folder: StoreFolder, file: io.File, 
     }
   }
 
-  for id in journal.page_ids() { write_page(journal, id, file, edit fuse) }
+  for id in @journal().page_ids() { @write_page(id) }
 
-  if page_count < journal.old_page_count() {
-    fuse.step()
-    file.resize(offset_of(page_count))
+  if @header.page_count < @journal().old_page_count() {
+    @fuse.step()
+    @file.resize(offset_of(@header.page_count))
   }
 
-  fuse.step()
-  file.sync()
+  @fuse.step()
+  @file.sync()
 
   // If a power cut brings the journal back, applying it again does no harm.
-  fuse.step()
-  folder.remove_journal()
+  @fuse.step()
+  @folder.remove_journal()
+  @unfinished = none
 }
 
-fn write_page(journal: Journal, id: PageId, file: io.File, edit fuse: Fuse) {
-  image = journal.image(id) else panic("a journal has its header, and the pages that it lists")
+fn PageFile.write_page(edit self, id: PageId) {
+  image = @unfinished?.image(id) else panic("a journal has its header, and the pages that it lists")
 
   // A kill here leaves a torn page, which is the worst that a real one could do.
-  fuse.step_with(() => file.write_at(offset_of(id), image[..page_size / 2]))
-  file.write_at(offset_of(id), image)
+  @fuse.step_with(() => @file.write_at(offset_of(id), image[..page_size / 2]))
+  @file.write_at(offset_of(id), image)
 }

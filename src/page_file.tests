@@ -137,7 +137,7 @@ fn plant_journal(old_page_count: u32, header: Header?, ids: [PageId]) {
   var journal = Journal(old_page_count)
   if header is some(next) { journal.add(headers.encode(next)) }
   for id in ids { journal.add(seals.seal(id, [1])) }
-  save(journal, store_folder())
+  store_folder().save_journal(journal)
 }
 
 fn one_page(commits: Size) -> Header {
@@ -150,7 +150,7 @@ test "a journal's file, worked by hand" {
   var journal = Journal(3)
   journal.add(image)
   create("db")
-  save(journal, store_folder())
+  store_folder().save_journal(journal)
   expect io.read("db/journal") == concat([[3, 0, 0, 0], image, [15, 241, 142, 145]])
 }
 
