@@ -34,6 +34,9 @@ pub data LaterLayout { number: Int }
 
 pub fn Header.free_pages(self) -> Int { Int(@page_count) - 1 - @census.total() }
 
+// Whether the file is just this header, as a new or a cleared store's is.
+pub fn Header.is_only_page(self) -> Bool { @page_count == 1 }
+
 // A header reads back with the same counts and the same hold.
 pub proof fn reads_back(header: Header) {
   require adds_up(header)

@@ -37,7 +37,8 @@ claim never uses files except [
 claim before Pager.commit(_) { tree.put never failed and tree.remove never failed }
 
 // Every commit obeys the hold that was saved before it, except those that set or remove one.
-claim never uses PageFile.commit except [Pager.commit, Pager.commit_hold, PageFile.clear]
+claim never uses PageFile.save_and_apply except [PageFile.commit, PageFile.clear]
+claim never uses PageFile.commit except [Pager.commit, Pager.commit_hold]
 claim never uses Pager.commit_hold except [rollback.hold, rollback.unhold]
 
 // Nothing but Pager.clear makes the commit that empties the file.

@@ -101,7 +101,7 @@ spec fn has_added_pages(journal: Journal, file_size: Size) -> Bool {
 }
 
 // Whether the commit leaves the file with every page that it had, or with nothing but this header.
-pub spec fn keeps_all_or_none(old_page_count: u32, header: Header) -> Bool {
+spec fn keeps_all_or_none(old_page_count: u32, header: Header) -> Bool {
   header.page_count >= old_page_count or header.page_count == 1
 }
 
@@ -141,9 +141,20 @@ fn could_have_left(journal: Journal, header: Header, file_size: Size) -> Bool {
 
   // The file is on its way from one size to the other, and only a clear makes it smaller.
   (before, after) = (offset_of(journal.old_page_count()), offset_of(header.page_count))
-  is_clear = header.page_count == 1
-  (before <= file_size <= after or (is_clear and after <= file_size <= before))
-    and journal.page_ids().all(id => id < header.page_count)
+  is_on_its_way = if shrinks_file(journal, header) {
+    header.is_only_page() and after <= file_size <= before
+  } else {
+    before <= file_size <= after
+  }
+
+  is_on_its_way and journal.page_ids().all(id => id < header.page_count)
+}
+
+// Whether the journal's commit, which ends with this header, leaves fewer pages than it found. Only
+// a clear does, but not every clear. On a store that's already just a header, it has nothing to cut
+// off, and its journal is like that of a hold.
+fn shrinks_file(journal: Journal, header: Header) -> Bool {
+  header.page_count < journal.old_page_count()
 }
 
 fn foreign_journal() -> Damaged {
@@ -220,10 +231,14 @@ fn PageFile.rewind(self) {
   // The earlier run may have been killed before the journal's name was durable.
   @folder.sync()
 
-  // If its sync failed, the blocks that it added may never be saved unless they're added anew.
-  // Likewise, those that it cut off may stay on the disk unless there's something to cut off anew.
-  // One byte will do for that, and there may be no room for more.
-  @file.resize(min(offset_of(@journal().old_page_count()), offset_of(@header.page_count) + 1))
+  if shrinks_file(@journal(), @header) {
+    // If its sync failed, the blocks that it cut off may stay on the disk unless there's something
+    // to cut off anew. One byte will do for that, and there may be no room for more.
+    @file.resize(offset_of(@header.page_count) + 1)
+  } else {
+    // If its sync failed, the blocks that it added may never be saved unless they're added anew.
+    @file.resize(offset_of(@journal().old_page_count()))
+  }
 }
 
 // Gives the file just the header of an unfinished commit, which takes no room. That commit's
@@ -255,11 +270,37 @@ fn PageFile.recover_header(edit self) {
 // Returns an empty journal, for the pages of the next commit.
 pub fn PageFile.new_journal(self) -> Journal { Journal(@header.page_count) }
 
-// Makes the header and the journal's pages durable, all or none.
+// Makes the header and the journal's pages durable, all or none. It never makes the file shorter.
 pub fn PageFile.commit(edit self, header: Header, take journal: Journal) {
   require @unfinished is none
   proved require journal.old_page_count() == @header.page_count
-  proved require keeps_all_or_none(@header.page_count, header)
+  proved require header.page_count >= @header.page_count
+
+  claim before PageFile.save_and_apply(_, next, saved) {
+    next == Header { ..header, commits: old @header.commits + 1 } and identical(saved, old journal)
+  }
+
+  claim if succeeds { PageFile.save_and_apply returned _ }
+  claim never uses files except [PageFile.save_and_apply]
+
+  next = @next_header(header)
+  @fuse.step()
+  @save_and_apply(next, journal)
+}
+
+// Returns the header as the next commit saves it, which is with one more commit counted.
+fn PageFile.next_header(self, header: Header) -> Header {
+  // An edit gets here with such a header if it followed a damaged link.
+  if not headers.adds_up(header) { fail damaged_page(0, "miscounts the tree or the free list") }
+
+  commits = Size.of(@header.commits + 1) else fail damaged_page(0, "counts too many commits")
+  Header { ..header, commits }
+}
+
+fn PageFile.save_and_apply(edit self, header: Header, take journal: Journal) {
+  require @unfinished is none
+  proved require journal.old_page_count() == @header.page_count
+  proved require keeps_all_or_none(@header.page_count, header), headers.adds_up(header)
 
   // No page is overwritten until the journal is saved, and success isn't reported before that.
   claim before PageFile.apply(_) { StoreFolder.save_journal returned _ }
@@ -267,17 +308,23 @@ pub fn PageFile.commit(edit self, header: Header, take journal: Journal) {
     StoreFolder.save_journal returned _ and PageFile.apply returned _
   }
 
-  claim never uses files except [PageFile.cut_excess, StoreFolder.save_journal, PageFile.apply]
+  claim never uses files except [StoreFolder.save_journal, PageFile.apply]
 
   // The counts go in the same journal as their pages, and that's the one that's applied.
   claim before StoreFolder.save_journal(_, saved) {
     every id: PageId {
       if id == 0 {
-        saved.image(0) == headers.encode(Header { ..header, commits: old @header.commits + 1 })
+        saved.image(0) == headers.encode(header)
       } else {
         saved.image(id) == (old journal).image(id)
       }
     }
+  }
+
+  claim before PageFile.apply(file) {
+    last StoreFolder.save_journal(_, saved) returned _
+      and identical(file.unfinished, some(saved))
+      and file.header == header
   }
 
   // No commit locks the next run out: the header that it saves is one that `open` accepts.
@@ -287,23 +334,11 @@ pub fn PageFile.commit(edit self, header: Header, take journal: Journal) {
       and headers.decode(image).hold == header.hold
   }
 
-  claim before PageFile.apply(file) {
-    last StoreFolder.save_journal(_, saved) returned _
-      and identical(file.unfinished, some(saved))
-      and file.header.page_count == header.page_count
-  }
-
-  // An edit gets here with such a header if it followed a damaged link.
-  if not headers.adds_up(header) { fail damaged_page(0, "miscounts the tree or the free list") }
-
-  commits = Size.of(@header.commits + 1) else fail damaged_page(0, "counts too many commits")
-  next = Header { ..header, commits }
-  journal.add(headers.encode(next))
-
-  @fuse.step()
-  if next.page_count == 1 { @cut_excess() }
+  journal.add(headers.encode(header))
   @folder.save_journal(journal)
-  @header = next
+
+  // The commit has now happened, whatever fails next.
+  @header = header
   @unfinished = journal
   @apply() catch failure {
     match failure {
@@ -329,25 +364,41 @@ fn PageFile.cut_excess(self) {
 // It needs room only for its own journal, even if it finds an unfinished commit.
 pub fn PageFile.clear(take self) {
   // It makes one commit, which leaves no page and no record, and obeys the hold.
-  claim before PageFile.commit(_, header, journal) {
-    header == Header { hold: old @header.hold } and every id: PageId { journal.image(id) is none }
+  claim before PageFile.save_and_apply(_, header, journal) {
+    header == Header { commits: old @header.commits + 1, hold: old @header.hold }
+      and every id: PageId { journal.image(id) is none }
   }
 
-  claim before PageFile.commit(_, header, _) { header.records == 0 and header.page_count == 1 }
-  claim PageFile.commit.calls.size <= 1
+  claim before PageFile.save_and_apply(_, header, _) {
+    header.records == 0 and header.page_count == 1
+  }
+
+  claim PageFile.save_and_apply.calls.size <= 1
   claim never uses files except [
     PageFile.recover,
     PageFile.recover_header,
-    PageFile.commit,
+    PageFile.cut_excess,
+    PageFile.save_and_apply,
     StoreFolder.sync,
   ]
 
   // Success isn't reported until the journal's removal is durable.
-  claim if succeeds { PageFile.commit returned _ and StoreFolder.sync never failed }
-  claim after PageFile.commit(_, _, _) returned _ { StoreFolder.sync called }
+  claim if succeeds {
+    PageFile.save_and_apply returned _ and StoreFolder.sync never failed
+  }
 
-  if @header.page_count == 1 { @recover() } else { @recover_header() }
-  @commit(Header { hold: @header.hold }, @new_journal())
+  claim after PageFile.save_and_apply(_, _, _) returned _ { StoreFolder.sync called }
+
+  // An unfinished commit that leaves only the header takes no room to finish, and finishing it
+  // frees its journal's room for ours. Any other may be stuck because its tree pages don't fit.
+  if @header.is_only_page() { @recover() } else { @recover_header() }
+
+  next = @next_header(Header { hold: @header.hold })
+
+  // The cut is part of the step that saves the journal, so a kill at that step changes nothing.
+  @fuse.step()
+  @cut_excess()
+  @save_and_apply(next, @new_journal())
 
   // Otherwise a power cut could bring the journal back, and that takes room too.
   @folder.sync()
@@ -409,7 +460,7 @@ fn PageFile.apply(edit self) {
 
   for id in @journal().page_ids() { @write_page(id) }
 
-  if @header.page_count < @journal().old_page_count() {
+  if shrinks_file(@journal(), @header) {
     @fuse.step()
     @file.resize(offset_of(@header.page_count))
   }
