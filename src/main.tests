@@ -1,37 +1,14 @@
 // These tests run the real main on a simulated machine.
+import io
 import sim
 import server/scenarios {
   CommandResult, HostProcess, check_all_or_nothing, check_concurrent, main_host, read_file_bytes,
   run_command, start_command, wait, write_file,
 }
-import ./helpers { clear_journal_size, count_by_hand }
-
-// Runs a test's commands on a machine that has an empty store in "db".
-fn with_store(scene: fn()) {
-  scenarios.run(main, autostart: false, () => {
-    expect run_command("db create") == CommandResult {}
-    scene()
-  })
-}
-
-// Runs a command that has to succeed, and returns what it printed.
-fn output(arguments: Str, input: [u8] = []) -> Text {
-  result = run_command(arguments, input: input)
-  expect result == CommandResult { stdout: result.stdout }
-  result.stdout
-}
-
-fn failure(exit_code: Int, message: Str) -> CommandResult {
-  CommandResult { exit_code, stderr: "pagestore: {message}\n" }
-}
-
-fn page_bytes() -> List<u8> {
-  read_file_bytes("db/pages") else panic("the store was created")
-}
-
-// Returns a script that puts `count` records, whose values have `size` bytes.
-fn puts(count: Size, size: Size) -> Text {
-  List.filled_by(count, i => "put key{i.zero_pad(4)} {"v".repeat(size)}\n").join("")
+import ./helpers { clear_journal_size }
+import ./scenarios/machine {
+  check_counts, failure, files_in, new_status, output, page_bytes, puts, state, store_names,
+  takes_no_room, while_waiting, with_mixed_store, with_store,
 }
 
 test "records are put, read and deleted" with scenarios {
@@ -42,47 +19,6 @@ test "records are put, read and deleted" with scenarios {
     expect output("db delete b") == "" and output("db delete b") == ""
     expect run_command("db get b") == failure(1, "there's no such key")
     expect output("db check") == "every page is sound, and the counts are exact\n"
-  })
-}
-
-test "once a newer release has written, an older one refuses every command" with scenarios {
-  with_store(() => {
-    _ = output("-r 1 db put a 1")
-    expect output("-r 3 db get a") == "1\n" and output("-r 1 db get a") == "1\n"
-
-    _ = output("-r 2 db put b 2")
-    expect output("db status") == """
-      records: 2
-      layout 1: 0 pages
-      layout 2: 1 page
-      layout 3: 0 pages
-      free: 0 pages
-      release 1: blocked by 1 page
-      release 2: can open it
-      release 3: can open it
-
-      """
-
-    before = page_bytes()
-    for command in [
-      "put c 3", "get a", "delete a", "scan", "status", "check", "run", "blockers 1", "downgrade 1",
-      "hold 1", "unhold", "clear",
-    ] {
-      expect run_command("-r 1 db {command}")
-        == failure(3, "release 1 can't open this store, which has 1 page in layout 2")
-    }
-
-    expect page_bytes() == before
-  })
-}
-
-test "a store from a later release is refused" with scenarios {
-  with_store(() => {
-    var body = copy page_bytes()[..seals.body_size]
-    body[48] = 1
-    write_file("db/pages", seals.seal(0, body))
-    expect run_command("db put a 1")
-      == failure(3, "this store has pages in layout 4, which is from a later release")
   })
 }
 
@@ -176,175 +112,6 @@ test "a script reports each commit, and a bad one changes nothing" with scenario
   })
 }
 
-test "a rollback, from what blocks it to the old release opening the store" with scenarios {
-  with_store(() => {
-    _ = output("db run", "put big\\x20photo {"v".repeat(1500)}\n{puts(400, 1)}")
-    too_large = "too large: big\\x20photo has 1509 bytes, and layout 1 takes at most 1000\n"
-    expect run_command("db blockers 1") == CommandResult {
-      exit_code: 1,
-      stdout: "3 pages to convert for release 1, and 1 of them to split\n{too_large}",
-    }
-
-    before = page_bytes()
-    expect run_command("db downgrade 1") == CommandResult {
-      ..failure(1, "the downgrade wasn't started, because 1 record can't fit"),
-      stdout: too_large,
-    }
-
-    expect page_bytes() == before
-
-    _ = output("db delete 'big photo'")
-    records = output("db scan")
-    expect output("db downgrade 1") == "converted 3 pages, and release 1 can open the store\n"
-    expect output("db blockers 1") == "nothing blocks a rollback to release 1\n"
-    expect output("-r 1 db scan") == records
-    expect output("-r 1 db downgrade 3") == "converted 0 pages, and release 3 can open the store\n"
-  })
-}
-
-test "a store in all three layouts says what blocks each release" with scenarios {
-  with_store(() => {
-    _ = output("-r 1 db run", puts(12, 990))
-    _ = output("-r 2 db put key0000 {"v".repeat(994)}")
-    _ = output("-r 3 db put key0011 {"v".repeat(1000)}")
-    expect output("db status") == """
-      records: 12
-      layout 1: 2 pages
-      layout 2: 1 page
-      layout 3: 1 page
-      free: 0 pages
-      release 1: blocked by 2 pages
-      release 2: blocked by 1 page
-      release 3: can open it
-
-      """
-
-    expect run_command("db downgrade 1") == CommandResult {
-      ..failure(1, "the downgrade wasn't started, because 2 records can't fit"),
-      stdout: "too large: key0000 has 1001 bytes, and layout 1 takes at most 1000\n"
-        + "too large: key0011 has 1007 bytes, and layout 1 takes at most 1000\n",
-    }
-
-    expect output("db downgrade 2") == "converted 1 page, and release 2 can open the store\n"
-  })
-}
-
-test "a feed too large for release 1 goes back to release 2, through a kill" with scenarios {
-  with_store(() => {
-    (video, photo, filler) = ("v".repeat(1995), "p".repeat(1995), "z".repeat(40))
-    script = "# a feed\n\nput video {video}\nput a\\x20b two  words\r\nput c\ncommit\n"
-      + "put z {filler}\nput photo {photo}\ndelete missing\n"
-    expect output("db run", script) == "committed 1\ncommitted 2\n"
-    expect run_command("db blockers 2") == CommandResult {
-      exit_code: 1,
-      stdout: "1 page to convert for release 2, and 1 of them to split\n",
-    }
-
-    expect run_command("db downgrade 1") == CommandResult {
-      ..failure(1, "the downgrade wasn't started, because 2 records can't fit"),
-      stdout: "too large: photo has 2000 bytes, and layout 1 takes at most 1000\n"
-        + "too large: video has 2000 bytes, and layout 1 takes at most 1000\n",
-    }
-
-    expect run_command("--kill-at 2 db downgrade 2") == CommandResult { exit_code: 137 }
-    expect output("--release 2 db scan")
-      == "a\\x20b two  words\nc \nphoto {photo}\nvideo {video}\nz {filler}\n"
-    expect output("--release 2 db downgrade 2")
-      == "converted 0 pages, and release 2 can open the store\n"
-    expect output("--release 2 db check") == "every page is sound, and the counts are exact\n"
-  })
-}
-
-test "a hold is set, kept through a refusal, obeyed and removed" with scenarios {
-  with_store(() => {
-    expect output("db run", "put ann hello\nput photo {"0".repeat(1500)}\n") == "committed 1\n"
-    expect output("db hold 2") == "held for release 2, with 1 page still to convert\n"
-    expect run_command("db hold 1") == CommandResult {
-      ..failure(1, "the hold wasn't set, because 1 record can't fit"),
-      stdout: "too large: photo has 1505 bytes, and layout 1 takes at most 1000\n",
-    }
-
-    too_large = "the record has 2001 bytes, and the hold for release 2 takes at most 2000"
-    expect run_command("db run", input: "delete ann\ncommit\nput big {"x".repeat(1998)}\n")
-      == failure(2, "line 3: {too_large}")
-    expect output("db run", "put big {"x".repeat(1997)}\n") == "committed 1\n"
-    status = """
-      records: 3
-      layout 1: 0 pages
-      layout 2: 1 page
-      layout 3: 0 pages
-      free: 0 pages
-      release 1: blocked by 1 page
-      release 2: can open it
-      release 3: can open it
-
-      """
-
-    expect output("--release 2 db status") == "{status}hold: release 2\n"
-    expect output("--release 2 db unhold") == "no hold\n" and output("db unhold") == "no hold\n"
-    expect output("db status") == status
-  })
-}
-
-test "a trial of release 3 under a hold, and the return to release 1" with scenarios {
-  with_store(() => {
-    _ = output("db run", puts(8, 990))
-    expect output("db hold 1") == "held for release 1, with 3 pages still to convert\n"
-    expect run_command("-r 1 db status").exit_code == 3
-    expect output("db downgrade 2") == "converted 3 pages, and release 2 can open the store\n"
-    expect output("-r 1 db hold 1") == "held for release 1, which can open the store\n"
-
-    _ = output("db run", puts(20, 990))
-    _ = output("-r 1 db put ann hello")
-    _ = output("db put bo hi")
-    expect output("-r 1 db get bo") == "hi\n"
-
-    _ = output("-r 1 db unhold")
-    _ = output("db put bo bye")
-    expect run_command("-r 1 db get bo").exit_code == 3
-  })
-}
-
-test "a large record's refusal names the hold only if that lowered the limit" with scenarios {
-  with_store(() => {
-    (release, held, limit) = each<(Int, Int, Text)>(
-      (3, 1, "the hold for release 1 takes at most 1000"),
-      (2, 1, "the hold for release 1 takes at most 1000"),
-      (1, 1, "layout 1 takes at most 1000"),
-      (2, 3, "layout 2 takes at most 2000"),
-      (3, 3, "layout 3 takes at most 4000"),
-    )
-
-    _ = output("-r {release} db hold {held}")
-    expect run_command("-r {release} db put a {"v".repeat(4000)}")
-      == failure(2, "the record has 4001 bytes, and {limit}")
-  })
-}
-
-test "a hold has to be for one of the releases" with scenarios {
-  with_store(() => {
-    expect run_command("db hold {each("", "0", "4")}").exit_code == 2
-  })
-}
-
-const new_status = """
-  records: 0
-  layout 1: 0 pages
-  layout 2: 0 pages
-  layout 3: 0 pages
-  free: 0 pages
-  release 1: can open it
-  release 2: can open it
-  release 3: can open it
-
-  """
-
-fn takes_no_room() -> Bool {
-  page_bytes().size == 4096
-    and read_file_bytes("db/journal") is none
-    and read_file_bytes("db/journal.new") is none
-}
-
 test "a cleared store is like a new one, to every release" with scenarios {
   with_store(() => {
     value = "x".repeat(2500)
@@ -401,22 +168,6 @@ test "a clear leaves the hold, so a trial can still be rolled back" with scenari
     _ = output("db put ann hello")
     expect output("-r 1 db get ann") == "hello\n"
   })
-}
-
-// Checks that the counts are exact, that they decide who may open the store, and that they're those
-// of the file's own bytes once the journal has been applied.
-fn check_counts() {
-  _ = output("db check")
-  status = output("db status")
-  is_open_to_1 = run_command("-r 1 db check").exit_code == 0
-
-  // Any release that's let in can finish the commit.
-  _ = output("-r {if is_open_to_1 { 1 } else { 3 }} db run")
-  expect output("db status") == status and read_file_bytes("db/journal") is none
-
-  counts = count_by_hand(page_bytes())
-  for at, count in counts { expect status.contains("layout {at + 1}: {count} page") }
-  expect is_open_to_1 == (counts[1] + counts[2] == 0)
 }
 
 // The edit writes the header, two leaves and their parent.
@@ -657,26 +408,12 @@ test "a clear keeps the hold of a commit that a kill left" with scenarios {
   })
 }
 
-const state: List<Text> = ["db scan", "db status", "db check", "-r 1 db status"]
-
 table Writer | arguments: Str          | input: Str {
   convert    | "db run"                | "put key0000a 1\nput zebra 2\n"
   shrink     | "db run"                | "delete key0000\ndelete key0001\ndelete key0002\n"
   downgrade  | "db downgrade 1"        | ""
   old_put    | "-r 2 db put key0005 1" | ""
   clear      | "db clear"              | ""
-}
-
-// The store has pages in layouts 1 and 2, and a downgrade has to split one.
-fn with_mixed_store(scene: fn()) {
-  with_store(() => {
-    _ = output("-r 1 db run", puts(8, 990))
-    _ = output(
-      "-r 2 db run",
-      "put key0003a {"v".repeat(990)}\n" + puts(300, 1).replace("key", "more"),
-    )
-    scene()
-  })
 }
 
 test "whatever fails, the state is the old one or the new one" with scenarios {
@@ -720,18 +457,6 @@ test "a clear and another command at once act as if one ran after the other" wit
   set_time_limit(120s)
   other = each("db put a 1", "db scan", "db downgrade 1", "db hold 1", "db clear")
   with_mixed_store(() => check_concurrent("db clear", other, reads: state))
-}
-
-// Runs a command that has to wait for a reader, and does something else in the meantime.
-fn while_waiting(arguments: Str, meanwhile: fn()) -> HostProcess {
-  main_host().run_function(() => {
-    _reader = io.lock("db/pages", shared: true) catch e { panic("{e}") }
-    command = start_command(arguments)
-    wait(1s)
-    expect command.exit_code() is none
-    meanwhile()
-    command
-  })
 }
 
 fn remove_path(path: Path) {
@@ -787,12 +512,6 @@ fn Replacement.make(self) {
   _ = output("{place} create")
   expect run_command("--kill-at 3 {place} put bo hi").exit_code == 137
   if self is :moved_in { move_path("backup", "db") }
-}
-
-const store_names: List<Text> = ["journal", "journal.new", "pages"]
-
-fn files_in(folder: Str) -> List<List<u8>?> {
-  store_names.map(name => read_file_bytes("{folder}/{name}"))
 }
 
 test "whenever its store is replaced, a command neither reads nor changes the new one"
