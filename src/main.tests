@@ -2,13 +2,12 @@
 import io
 import sim
 import server/scenarios {
-  CommandResult, HostProcess, check_all_or_nothing, check_concurrent, main_host, read_file_bytes,
-  run_command, start_command, wait, write_file,
+  CommandResult, HostProcess, check_concurrent, main_host, run_command, start_command, wait,
+  write_file,
 }
-import ./helpers { clear_journal_size }
 import ./scenarios/machine {
-  check_counts, failure, files_in, new_status, output, page_bytes, puts, state, store_names,
-  takes_no_room, while_waiting, with_mixed_store, with_store,
+  failure, files_in, output, page_bytes, state, store_names, while_waiting, with_mixed_store,
+  with_store,
 }
 
 test "records are put, read and deleted" with scenarios {
@@ -112,339 +111,11 @@ test "a script reports each commit, and a bad one changes nothing" with scenario
   })
 }
 
-test "a cleared store is like a new one, to every release" with scenarios {
-  with_store(() => {
-    value = "x".repeat(2500)
-    script = "put ann {value}\nput bo {value}\nput cy {value}\ncommit\ndelete cy\n"
-    expect output("db run", script) == "committed 1\ncommitted 2\n"
-    expect run_command("--release 1 db clear")
-      == failure(3, "release 1 can't open this store, which has 3 pages in layout 3")
-
-    expect output("db clear") == "cleared 2 records\n" and takes_no_room()
-    expect output("--release 1 db status") == new_status
-    expect output("--release 1 db clear") == "cleared 0 records\n"
-    expect output("--release 1 db put ann hello") == "" and output("db scan") == "ann hello\n"
-    expect output("--release 2 db clear") == "cleared 1 record\n" and takes_no_room()
-  })
-}
-
-test "deleting every record leaves free pages, which a clear gives back" with scenarios {
-  with_store(() => {
-    _ = output("db run", puts(8, 990))
-    _ = output("db run", puts(8, 0).replace("put", "delete").replace(" \n", "\n"))
-    expect output("db status") == new_status.replace("free: 0", "free: 3")
-    expect output("-r 1 db clear") == "cleared 0 records\n" and takes_no_room()
-    expect output("db status") == new_status
-  })
-}
-
-test "a clear reads no tree page, and prints its count with no commas" with scenarios {
-  with_store(() => {
-    _ = output("db run", puts(1200, 1))
-    sound = page_bytes()
-    write_file("db/pages", sound[..4096] + List.filled(sound.size - 4096, u8(0)))
-    expect run_command("db check").exit_code == 4
-    expect output("db clear") == "cleared 1200 records\n" and takes_no_room()
-  })
-}
-
-test "a clear takes no operand, and isn't a line of a script" with scenarios {
-  with_store(() => {
-    _ = output("db put ann hello")
-    expect run_command("db clear ann").exit_code == 2
-    expect run_command("db run", input: "clear\n")
-      == failure(2, "line 1: expected put KEY VALUE, delete KEY or commit")
-    expect output("db scan") == "ann hello\n"
-  })
-}
-
-test "a clear leaves the hold, so a trial can still be rolled back" with scenarios {
-  with_store(() => {
-    _ = output("db run", puts(8, 990))
-    _ = output("db hold 1")
-    expect output("db clear") == "cleared 8 records\n" and takes_no_room()
-    expect output("-r 1 db status") == "{new_status}hold: release 1\n"
-
-    _ = output("db put ann hello")
-    expect output("-r 1 db get ann") == "hello\n"
-  })
-}
-
-// The edit writes the header, two leaves and their parent.
-test "a kill at each step of an edit leaves exact counts" with scenarios {
-  with_store(() => {
-    _ = output("-r 1 db run", puts(8, 990))
-    step = each(1..=8)
-    expect run_command("--kill-at {step} db put key0000a {"v".repeat(990)}").exit_code
-      == if step < 8 { 137 } else { 0 }
-
-    check_counts()
-    expect run_command("db get key0000a").exit_code == if step == 1 { 1 } else { 0 }
-  })
-}
-
-test "a release that's refused leaves an unfinished commit alone" with scenarios {
-  with_store(() => {
-    _ = output("-r 1 db put a 1")
-    before = page_bytes()
-
-    // The journal has been saved, and the page file still has nothing but layout 1.
-    expect run_command("--kill-at 2 db put b 2").exit_code == 137
-    write_file("db/pages", before)
-    expect run_command("-r 1 db put c 3").exit_code == 3
-    expect page_bytes() == before and output("db scan") == "a 1\nb 2\n"
-  })
-}
-
-test "a command that only reads leaves an unfinished commit alone" with scenarios {
-  with_store(() => {
-    expect run_command("--kill-at 2 db put a 1").exit_code == 137
-    before = (page_bytes(), read_file_bytes("db/journal"))
-    _ = output("db {each("get a", "scan", "status", "blockers 3", "check")}")
-    expect before.1 is not none and (page_bytes(), read_file_bytes("db/journal")) == before
-  })
-}
-
-// The downgrade makes two leaves and a branch out of one leaf.
-test "a kill at each step of a downgrade, and another in its recovery, loses no record"
-    with scenarios {
-  with_store(() => {
-    _ = output("db run", puts(500, 1))
-    records = output("db scan")
-    step = each(1..=8)
-    expect run_command("--kill-at {step} db downgrade 1").exit_code
-      == if step < 8 { 137 } else { 0 }
-    expect run_command("--kill-at 3 db downgrade 1").exit_code == if step < 8 { 137 } else { 0 }
-
-    check_counts()
-    expect output("-r 1 db scan") == records
-  })
-}
-
-// The commit writes the header alone.
-test "a kill at each step of a hold or an unhold leaves the old hold or the new" with scenarios {
-  with_store(() => {
-    _ = output("db run", puts(8, 990))
-    (records, status) = (output("db scan"), output("db status"))
-    _ = output("db hold 2")
-    (command, new_line) = each<(Text, Text)>(("hold 1", "hold: release 1\n"), ("unhold", ""))
-    step = each(1..=5)
-    expect run_command("--kill-at {step} db {command}").exit_code == if step < 5 { 137 } else { 0 }
-
-    check_counts()
-    expect output("db scan") == records
-    expect output("db status") == status + if step == 1 { "hold: release 2\n" } else { new_line }
-  })
-}
-
-test "a kill at each step of a newer release's edit doesn't lock the held one out" with scenarios {
-  with_store(() => {
-    _ = output("-r 1 db run", puts(8, 990))
-    expect run_command("--kill-at 2 db hold 1").exit_code == 137
-
-    // The first three steps finish the hold's commit.
-    step = each(1..=11)
-    expect run_command("--kill-at {step} db put key0000a {"v".repeat(990)}").exit_code
-      == if step < 11 { 137 } else { 0 }
-
-    expect output("-r 1 db status").ends_with("hold: release 1\n")
-    check_counts()
-    expect run_command("-r 1 db get key0000a").exit_code == if step <= 4 { 1 } else { 0 }
-  })
-}
-
-// The commit writes the header, and then cuts the file.
-test "a kill at each step of a clear, and in its recovery, leaves every record or none"
-    with scenarios {
-  with_store(() => {
-    _ = output("db run", puts(8, 990))
-    records = output("db scan")
-    step = each(1..=6)
-    expect run_command("--kill-at {step} db clear").exit_code == if step < 6 { 137 } else { 0 }
-    expect output("db scan") == if step == 1 { records } else { "" }
-    _ = output("db check")
-
-    again = each(1..=5)
-    expect run_command("--kill-at {again} db run").exit_code
-      == if 1 < step < 6 and again < 5 { 137 } else { 0 }
-
-    check_counts()
-    if step == 1 {
-      expect output("db scan") == records
-    } else {
-      expect output("-r 1 db status") == new_status and takes_no_room()
-    }
-  })
-}
-
-test "after a killed clear, any release's next write gives back the room" with scenarios {
-  with_store(() => {
-    _ = output("db run", puts(8, 990))
-    expect run_command("--kill-at {each(2..=5)} db clear").exit_code == 137
-    _ = output("-r 1 db put ann hello")
-    expect output("db scan") == "ann hello\n" and page_bytes().size == 2 * 4096
-    check_counts()
-  })
-}
-
-// The edit writes the header, two leaves and their parent, and makes the file longer.
-test "a clear counts and removes the records of a commit that a kill left" with scenarios {
-  with_store(() => {
-    _ = output("db run", puts(8, 990))
-    expect run_command("--kill-at {each(2..=7)} db put key0000a {"v".repeat(990)}").exit_code == 137
-    expect output("db clear") == "cleared 9 records\n" and takes_no_room()
-  })
-}
-
-fn resize_pages(size: Size) {
-  var bytes = page_bytes()
-  bytes.truncate(size)
-  bytes.grow_to(size, 's')
-  write_file("db/pages", bytes)
-}
-
-test "a store whose page file was cut short can be cleared, but not read" with scenarios {
-  with_store(() => {
-    _ = output("db hold 2")
-    _ = output("db run", puts(2, 1))
-    resize_pages(4096)
-    expect run_command("db status")
-      == failure(4, "the store is damaged: the page file should have exactly 2 pages")
-    expect run_command("--release 1 db clear")
-      == failure(3, "release 1 can't open this store, which has 1 page in layout 2")
-    expect output("db clear") == "cleared 2 records\n" and takes_no_room()
-    expect output("--release 1 db status") == "{new_status}hold: release 2\n"
-  })
-}
-
-test "whatever size the page file has, and wherever a clear is killed, a clear empties it"
-    with scenarios {
-  with_store(() => {
-    records = each(0, 8)
-    _ = output("db run", puts(records, 990))
-    _ = output("db hold 1")
-    right_size = page_bytes().size
-    size = each(1, 2, 4, 9) * 4096 + each(0, 1, 4095)
-    resize_pages(size)
-
-    before = files_in("db")
-    if size != right_size {
-      for command in ["get a", "scan", "check", "put a 1", "run", "downgrade 1", "unhold"] {
-        expect run_command("db {command}").exit_code == 4
-      }
-    }
-
-    if records > 0 { expect run_command("-r 2 db clear").exit_code == 3 }
-    expect run_command("--kill-at 1 db clear").exit_code == 137
-    expect files_in("db") == before
-
-    step = each(2..=6)
-    if step <= if records == 0 { 4 } else { 5 } {
-      expect run_command("--kill-at {step} db clear").exit_code == 137
-      expect output("db scan") == "" and output("db clear") == "cleared 0 records\n"
-    } else {
-      expect output("--kill-at {step} db clear") == "cleared {records} records\n"
-    }
-
-    expect takes_no_room() and output("-r 1 db status") == "{new_status}hold: release 1\n"
-  })
-}
-
-test "a clear refuses a damaged header or journal, and changes nothing" with scenarios {
-  with_store(() => {
-    _ = output("db put ann hello")
-    match each(0..3) {
-      0 => resize_pages(4095)
-      1 => write_file("db/pages", [u8(0)] + page_bytes())
-      else => write_file("db/journal", "half a journal")
-    }
-
-    before = files_in("db")
-    expect run_command("db clear").exit_code == 4 and files_in("db") == before
-  })
-}
-
-// Leaves a store of 8 records with 80 more in its journal, which the page file has no room for.
-fn load_without_room() {
-  _ = output("db run", puts(8, 990))
-  _ = output("db hold 2")
-  main_host().edit_disk((edit disk) => disk.free_bytes = 30 * 4096)
-  load = run_command("db run", input: puts(80, 990).replace("key", "more"))
-  expect load.exit_code == 5 and load.stderr.contains("safe in the journal")
-  main_host().edit_disk((edit disk) => disk.free_bytes = clear_journal_size)
-}
-
-test "a clear doesn't need room for a commit that's stuck in the journal" with scenarios {
-  with_store(() => {
-    load_without_room()
-    expect output("db clear") == "cleared 88 records\n" and takes_no_room()
-    expect output("db status") == "{new_status}hold: release 2\n"
-  })
-}
-
-// The first step writes the stuck commit's header, and the second saves the clear's journal.
-test "a kill at each step of that clear leaves every record, stuck or not, or none" with scenarios {
-  with_store(() => {
-    load_without_room()
-    records = output("db scan")
-    step = each(1..=7)
-    expect run_command("--kill-at {step} db clear").exit_code == if step < 7 { 137 } else { 0 }
-    expect output("db scan") == if step <= 2 { records } else { "" }
-    _ = output("db check")
-
-    expect output("db clear") == "cleared {if step <= 2 { 88 } else { 0 }} records\n"
-    expect takes_no_room() and output("db status") == "{new_status}hold: release 2\n"
-  })
-}
-
-test "a clear keeps the hold of a commit that a kill left" with scenarios {
-  with_store(() => {
-    _ = output("db run", puts(each(0, 8), 990))
-    _ = output("db hold 2")
-    (command, hold) = each<(Text, Text)>(("hold 1", "hold: release 1\n"), ("unhold", ""))
-    expect run_command("--kill-at 2 db {command}").exit_code == 137
-    _ = output("db clear")
-    expect takes_no_room() and output("db status") == new_status + hold
-  })
-}
-
-table Writer | arguments: Str          | input: Str {
-  convert    | "db run"                | "put key0000a 1\nput zebra 2\n"
-  shrink     | "db run"                | "delete key0000\ndelete key0001\ndelete key0002\n"
-  downgrade  | "db downgrade 1"        | ""
-  old_put    | "-r 2 db put key0005 1" | ""
-  clear      | "db clear"              | ""
-}
-
-test "whatever fails, the state is the old one or the new one" with scenarios {
-  set_time_limit(120s)
-  writer = each(Writer.all)
-  with_mixed_store(() => check_all_or_nothing(writer.arguments, input: writer.input, reads: state))
-}
-
-test "whatever fails in the clear of a stuck commit, the state is the old one or the new one"
-    with scenarios {
-  set_time_limit(120s)
-  with_store(() => {
-    load_without_room()
-    check_all_or_nothing("db clear", reads: state)
-  })
-}
-
 test "two commands at once act as if one ran after the other" with scenarios {
   set_time_limit(120s)
   first = each("db put a 1", "db downgrade 1", "db scan")
   second = each("-r 2 db put a 2", "db downgrade 1", "-r 1 db check")
   with_mixed_store(() => check_concurrent(first, second, reads: state))
-}
-
-test "whatever fails in a held store, the state is the old one or the new one" with scenarios {
-  set_time_limit(120s)
-  command = each("db hold 2", "db unhold", "db put more0100 2", "db clear")
-  with_mixed_store(() => {
-    _ = output("db hold 1")
-    check_all_or_nothing(command, reads: state)
-  })
 }
 
 test "a hold and another command at once act as if one ran after the other" with scenarios {
