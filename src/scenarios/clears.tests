@@ -1,9 +1,28 @@
 // What a clear leaves, on a sound store and on a damaged or stuck one, and when it's killed.
-import server/scenarios { check_all_or_nothing, main_host, run_command, write_file }
+import server/scenarios {
+  check_all_or_nothing, main_host, read_file_bytes, run_command, write_file,
+}
 import ../helpers { clear_journal_size }
 import ./machine {
-  check_counts, failure, files_in, new_status, output, page_bytes, puts, state, takes_no_room,
-  with_store,
+  check_counts, deletes, failure, files_in, output, page_bytes, puts, state, with_store,
+}
+
+const new_status = """
+  records: 0
+  layout 1: 0 pages
+  layout 2: 0 pages
+  layout 3: 0 pages
+  free: 0 pages
+  release 1: can open it
+  release 2: can open it
+  release 3: can open it
+
+  """
+
+fn takes_no_room() -> Bool {
+  page_bytes().size == 4096
+    and read_file_bytes("db/journal") is none
+    and read_file_bytes("db/journal.new") is none
 }
 
 test "a cleared store is like a new one, to every release" with scenarios {
@@ -25,7 +44,7 @@ test "a cleared store is like a new one, to every release" with scenarios {
 test "deleting every record leaves free pages, which a clear gives back" with scenarios {
   with_store(() => {
     _ = output("db run", puts(8, 990))
-    _ = output("db run", puts(8, 0).replace("put", "delete").replace(" \n", "\n"))
+    _ = output("db run", deletes(8))
     expect output("db status") == new_status.replace("free: 0", "free: 3")
     expect output("-r 1 db clear") == "cleared 0 records\n" and takes_no_room()
     expect output("db status") == new_status
@@ -191,7 +210,7 @@ fn load_without_room() {
   _ = output("db run", puts(8, 990))
   _ = output("db hold 2")
   main_host().edit_disk((edit disk) => disk.free_bytes = 30 * 4096)
-  load = run_command("db run", input: puts(80, 990).replace("key", "more"))
+  load = run_command("db run", input: puts(80, 990, prefix: "more"))
   expect load.exit_code == 5 and load.stderr.contains("safe in the journal")
   main_host().edit_disk((edit disk) => disk.free_bytes = clear_journal_size)
 }

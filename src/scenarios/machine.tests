@@ -15,18 +15,6 @@ pub fn with_store(scene: fn()) {
   })
 }
 
-// The store has pages in layouts 1 and 2, and a downgrade has to split one.
-pub fn with_mixed_store(scene: fn()) {
-  with_store(() => {
-    _ = output("-r 1 db run", puts(8, 990))
-    _ = output(
-      "-r 2 db run",
-      "put key0003a {"v".repeat(990)}\n" + puts(300, 1).replace("key", "more"),
-    )
-    scene()
-  })
-}
-
 // Runs a command that has to succeed, and returns what it printed.
 pub fn output(arguments: Str, input: [u8] = []) -> Text {
   result = run_command(arguments, input: input)
@@ -38,9 +26,24 @@ pub fn failure(exit_code: Int, message: Str) -> CommandResult {
   CommandResult { exit_code, stderr: "pagestore: {message}\n" }
 }
 
-// Returns a script that puts `count` records, whose values have `size` bytes.
-pub fn puts(count: Size, size: Size) -> Text {
-  List.filled_by(count, i => "put key{i.zero_pad(4)} {"v".repeat(size)}\n").join("")
+// Returns a script that puts `count` records, whose values have `size` bytes. Their keys are the
+// prefix and a number of four digits, from 0000.
+pub fn puts(count: Size, size: Size, prefix: Str = "key") -> Text {
+  List.filled_by(count, i => "put {prefix}{i.zero_pad(4)} {"v".repeat(size)}\n").join("")
+}
+
+// Returns a script that deletes the first `count` records that `puts` makes.
+pub fn deletes(count: Size) -> Text {
+  List.filled_by(count, i => "delete key{i.zero_pad(4)}\n").join("")
+}
+
+// The store has pages in layouts 1 and 2, and a downgrade has to split one.
+pub fn with_mixed_store(scene: fn()) {
+  with_store(() => {
+    _ = output("-r 1 db run", puts(8, 990))
+    _ = output("-r 2 db run", "put key0003a {"v".repeat(990)}\n" + puts(300, 1, prefix: "more"))
+    scene()
+  })
 }
 
 pub fn page_bytes() -> List<u8> {
@@ -53,24 +56,7 @@ pub fn files_in(folder: Str) -> List<List<u8>?> {
   store_names.map(name => read_file_bytes("{folder}/{name}"))
 }
 
-pub fn takes_no_room() -> Bool {
-  page_bytes().size == 4096
-    and read_file_bytes("db/journal") is none
-    and read_file_bytes("db/journal.new") is none
-}
-
-pub const new_status = """
-  records: 0
-  layout 1: 0 pages
-  layout 2: 0 pages
-  layout 3: 0 pages
-  free: 0 pages
-  release 1: can open it
-  release 2: can open it
-  release 3: can open it
-
-  """
-
+// The commands whose answers tell one state of the store from another.
 pub const state: List<Text> = ["db scan", "db status", "db check", "-r 1 db status"]
 
 // Checks that the counts are exact, that they decide who may open the store, and that they're those
