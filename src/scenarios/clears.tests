@@ -6,6 +6,9 @@ import ../helpers { clear_journal_size }
 import ./machine {
   check_counts, deletes, failure, files_in, output, page_bytes, puts, state, with_store,
 }
+import ./steps {
+  Step, clear_steps, commit_steps, finish_clear_steps, kill_in, kill_in_each, kill_once_committed,
+}
 
 const new_status = """
   records: 0
@@ -83,26 +86,23 @@ test "a clear leaves the hold, so a trial can still be rolled back" with scenari
   })
 }
 
-// The commit writes the header, and then cuts the file.
 test "a kill at each step of a clear, and in its recovery, leaves every record or none"
     with scenarios {
   with_store(() => {
     _ = output("db run", puts(8, 990))
     records = output("db scan")
-    step = each(1..=6)
-    expect run_command("--kill-at {step} db clear").exit_code == if step < 6 { 137 } else { 0 }
-    expect output("db scan") == if step == 1 { records } else { "" }
+    clear = kill_in_each(clear_steps, "db clear")
+    expect output("db scan") == if clear.has_committed { "" } else { records }
     _ = output("db check")
 
-    again = each(1..=5)
-    expect run_command("--kill-at {again} db run").exit_code
-      == if 1 < step < 6 and again < 5 { 137 } else { 0 }
+    is_unfinished = clear.has_committed and clear.was_killed
+    kill_in_each(if is_unfinished { finish_clear_steps } else { [] }, "db run")
 
     check_counts()
-    if step == 1 {
-      expect output("db scan") == records
-    } else {
+    if clear.has_committed {
       expect output("-r 1 db status") == new_status and takes_no_room()
+    } else {
+      expect output("db scan") == records
     }
   })
 }
@@ -110,18 +110,18 @@ test "a kill at each step of a clear, and in its recovery, leaves every record o
 test "after a killed clear, any release's next write gives back the room" with scenarios {
   with_store(() => {
     _ = output("db run", puts(8, 990))
-    expect run_command("--kill-at {each(2..=5)} db clear").exit_code == 137
+    kill_once_committed(clear_steps, "db clear")
     _ = output("-r 1 db put ann hello")
     expect output("db scan") == "ann hello\n" and page_bytes().size == 2 * 4096
     check_counts()
   })
 }
 
-// The edit writes the header, two leaves and their parent, and makes the file longer.
+// The edit writes two leaves and their parent, and makes the file longer.
 test "a clear counts and removes the records of a commit that a kill left" with scenarios {
   with_store(() => {
     _ = output("db run", puts(8, 990))
-    expect run_command("--kill-at {each(2..=7)} db put key0000a {"v".repeat(990)}").exit_code == 137
+    kill_once_committed(commit_steps(pages: 3), "db put key0000a {"v".repeat(990)}")
     expect output("db clear") == "cleared 9 records\n" and takes_no_room()
   })
 }
@@ -131,7 +131,7 @@ test "a clear keeps the hold of a commit that a kill left" with scenarios {
     _ = output("db run", puts(each(0, 8), 990))
     _ = output("db hold 2")
     (command, hold) = each<(Text, Text)>(("hold 1", "hold: release 1\n"), ("unhold", ""))
-    expect run_command("--kill-at 2 db {command}").exit_code == 137
+    kill_in(:write_header, commit_steps(pages: 0), "db {command}")
     _ = output("db clear")
     expect takes_no_room() and output("db status") == new_status + hold
   })
@@ -176,15 +176,14 @@ test "whatever size the page file has, and wherever a clear is killed, a clear e
     }
 
     if records > 0 { expect run_command("-r 2 db clear").exit_code == 3 }
-    expect run_command("--kill-at 1 db clear").exit_code == 137
-    expect files_in("db") == before
-
-    step = each(2..=6)
-    if step <= if records == 0 { 4 } else { 5 } {
-      expect run_command("--kill-at {step} db clear").exit_code == 137
+    steps = if records == 0 { commit_steps(pages: 0) } else { clear_steps }
+    clear = kill_in_each(steps, "db clear")
+    if not clear.has_committed {
+      expect files_in("db") == before and output("db clear") == "cleared {records} records\n"
+    } else if clear.was_killed {
       expect output("db scan") == "" and output("db clear") == "cleared 0 records\n"
     } else {
-      expect output("--kill-at {step} db clear") == "cleared {records} records\n"
+      expect clear.stdout == "cleared {records} records\n"
     }
 
     expect takes_no_room() and output("-r 1 db status") == "{new_status}hold: release 1\n"
@@ -223,17 +222,17 @@ test "a clear doesn't need room for a commit that's stuck in the journal" with s
   })
 }
 
-// The first step writes the stuck commit's header, and the second saves the clear's journal.
 test "a kill at each step of that clear leaves every record, stuck or not, or none" with scenarios {
   with_store(() => {
     load_without_room()
     records = output("db scan")
-    step = each(1..=7)
-    expect run_command("--kill-at {step} db clear").exit_code == if step < 7 { 137 } else { 0 }
-    expect output("db scan") == if step <= 2 { records } else { "" }
+
+    // It starts by writing the stuck commit's header.
+    clear = kill_in_each([Step.write_header] + clear_steps, "db clear")
+    expect output("db scan") == if clear.has_committed { "" } else { records }
     _ = output("db check")
 
-    expect output("db clear") == "cleared {if step <= 2 { 88 } else { 0 }} records\n"
+    expect output("db clear") == "cleared {if clear.has_committed { 0 } else { 88 }} records\n"
     expect takes_no_room() and output("db status") == "{new_status}hold: release 2\n"
   })
 }

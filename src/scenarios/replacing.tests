@@ -3,6 +3,7 @@ import io
 import sim
 import server/scenarios { CommandResult, main_host, run_command, write_file }
 import ./machine { files_in, output, page_bytes, store_names, while_waiting, with_store }
+import ./steps { commit_steps, kill_in }
 
 fn remove_path(path: Path) {
   main_host().run_function(() => io.remove_tree(path) catch e { panic("{e}") })
@@ -30,7 +31,7 @@ test "a waiting put leaves alone a backup that's moved into place" with scenario
   with_store(() => {
     _ = output("db put ann hello")
     write_file("backup/pages", page_bytes())
-    expect run_command("--kill-at 3 backup put ann new").exit_code == 137
+    kill_in(:write_page, commit_steps(pages: 1), "backup put ann new")
     late = while_waiting("db put late 1", () => {
       move_path("db", "old")
       move_path("backup", "db")
@@ -55,7 +56,7 @@ fn Replacement.make(self) {
 
   place = if self is :moved_in { "backup" } else { "db" }
   _ = output("{place} create")
-  expect run_command("--kill-at 3 {place} put bo hi").exit_code == 137
+  kill_in(:write_page, commit_steps(pages: 1), "{place} put bo hi")
   if self is :moved_in { move_path("backup", "db") }
 }
 
@@ -64,8 +65,8 @@ test "whenever its store is replaced, a command neither reads nor changes the ne
   set_time_limit(120s)
   with_store(() => {
     _ = output("twin create")
-    expect run_command("--kill-at 3 twin put bo hi").exit_code == 137
-    expect run_command("--kill-at 3 db put ann hello").exit_code == 137
+    kill_in(:write_page, commit_steps(pages: 1), "twin put bo hi")
+    kill_in(:write_page, commit_steps(pages: 1), "db put ann hello")
 
     (command, answer) = each<(Text, Text)>(
       ("put ann secret", ""),

@@ -1,7 +1,8 @@
 // Which releases may open a store, what blocks the others, and downgrades.
 import server/scenarios { CommandResult, run_command, write_file }
-import ./machine { failure, output, page_bytes, puts, with_store }
 import ../seals
+import ./machine { failure, output, page_bytes, puts, with_store }
+import ./steps { commit_steps, kill_in }
 
 test "once a newer release has written, an older one refuses every command" with scenarios {
   with_store(() => {
@@ -114,7 +115,7 @@ test "a feed too large for release 1 goes back to release 2, through a kill" wit
         + "too large: video has 2000 bytes, and layout 1 takes at most 1000\n",
     }
 
-    expect run_command("--kill-at 2 db downgrade 2") == CommandResult { exit_code: 137 }
+    kill_in(:write_header, commit_steps(pages: 3), "db downgrade 2")
     expect output("--release 2 db scan")
       == "a\\x20b two  words\nc \nphoto {photo}\nvideo {video}\nz {filler}\n"
     expect output("--release 2 db downgrade 2")

@@ -1,7 +1,8 @@
 // The order of commands that wait for the store, and when a writer gives up.
 import io
-import server/scenarios { HostProcess, main_host, run_command, start_command, wait }
+import server/scenarios { HostProcess, main_host, start_command, wait }
 import ./machine { files_in, output, while_waiting, with_store }
+import ./steps { commit_steps, kill_in }
 
 const busy = "pagestore: the store is busy, and readers have kept this command waiting for 30s\n"
 
@@ -20,7 +21,7 @@ test "a reader that starts while a writer waits goes after it" with scenarios {
 
 test "a writer gives up on a reader after 30 seconds, and lets other readers in" with scenarios {
   with_store(() => {
-    expect run_command("--kill-at 3 db put ann hello").exit_code == 137
+    kill_in(:write_page, commit_steps(pages: 1), "db put ann hello")
     before = files_in("db")
     writer = while_waiting("db {each("delete ann", "clear", "downgrade 1", "hold 1")}", () => {
       reader = start_command("db get ann")
