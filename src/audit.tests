@@ -1,7 +1,7 @@
 import io
 import system { FakeDisk }
 import ./headers { Header }
-import ./helpers { edit_as, filler }
+import ./helpers { edit_as, filler, overwrite, saved_header }
 import ./nodes
 import ./page_file
 import ./pages
@@ -19,12 +19,10 @@ fn sample() -> Header {
   })
 
   audit_store()
-  pager.open("db", 3, :reading).header
+  saved_header()
 }
 
 fn audit_store() { audit(pager.open("db", 3, :reading)) }
-
-fn overwrite(id: Int, image: [u8]) { io.open_to_write("db/pages").write_at(id * 4096, image) }
 
 test "a wrong count is found" {
   header = sample()

@@ -3,7 +3,7 @@
 import io
 import system { FakeDisk }
 import ./audit { audit }
-import ./helpers { Records, edit_as, filler, hold_for, records_in }
+import ./helpers { Records, edit_as, filler, hold_for, overwrite, records_in }
 import ./headers { Header }
 import ./nodes { Cell, Node }
 import ./page_file
@@ -15,10 +15,6 @@ import ./tree
 import ./walk
 
 with Fs, Disk, FileInfo, FileControl = FakeDisk.new()
-
-fn overwrite(id: PageId, image: [u8]) {
-  io.open_to_write("db/pages").write_at(Int(id) * 4096, image)
-}
 
 fn scan() -> Records { records_in(pager.open("db", 3, :reading)) }
 
@@ -143,7 +139,7 @@ test "whatever number a page has in any field, no write panics or leaves the sto
   for at in 0..96 {
     body = sound[id * 4096..][..seals.body_size]
     io.save("db/pages", sound)
-    overwrite(u32(id), seals.seal(u32(id), body[..at] + number + body[at + number.size..]))
+    overwrite(id, seals.seal(u32(id), body[..at] + number + body[at + number.size..]))
     _ = pager.open("db", 3, :reading) catch _ { continue }
 
     for write in Write.all {

@@ -3,12 +3,11 @@
 import io
 import system { FakeDisk }
 import ./audit { audit }
-import ./census { Census }
 import ./helpers {
-  Records, bytes_in_store, clear_journal_size, count_by_hand, edit_as, hold_for, long_key,
-  records_in,
+  Records, bytes_in_store, clear_journal_size, count_by_hand, counts_in, downgrade_to, edit_as,
+  hold_for, long_key, records_in, saved_header,
 }
-import ./layouts { Layout, Release }
+import ./layouts { Release }
 import ./page_file { Unfinished }
 import ./pager
 import ./rollback
@@ -42,8 +41,7 @@ fn keys(first: Few, count: Few) -> List<List<u8>> {
 
 // Returns the oldest release from this one on that can open the store.
 fn admitted_from(release: Release) -> Release {
-  store = pager.open("db", 3, :reading)
-  census = store.header.census
+  census = saved_header().census
   if census.admits(release) { release } else if census.admits(2) { 2 } else { 3 }
 }
 
@@ -57,10 +55,7 @@ fn Command.run(self, value: [u8]) {
       admitted_from(release),
       (edit store) => for key in keys(first, count) { tree.remove(edit store, key) },
     )
-    :downgrade(target) => {
-      var store = pager.open("db", 3, :writing)
-      _ = rollback.downgrade(edit store, target, batch: 2)
-    }
+    :downgrade(target) => { _ = downgrade_to(target, batch: 2) }
     :hold(target) => { hold_for(target) }
     :unhold => rollback.unhold(pager.open("db", 3, :writing))
     :clear(release) => {
@@ -127,14 +122,11 @@ fn checked_contents() -> Contents {
   store = pager.open("db", 3, :reading)
   audit(store)
   if not io.exists("db/journal") {
-    counts = Layout.all.map(layout => Int(store.header.census.count(layout)))
-    expect counts == count_by_hand(io.read("db/pages"))
+    expect counts_in(store.header) == count_by_hand(io.read("db/pages"))
   }
 
   Contents { records: records_in(store), hold: store.header.hold }
 }
-
-fn saved_census() -> Census { pager.open("db", 3, :reading).header.census }
 
 test "through any run of faults, the counts are exact and no reported commit is lost" (
   steps: Steps,
@@ -148,7 +140,7 @@ test "through any run of faults, the counts are exact and no reported commit is 
   for at, step in steps {
     value = List.filled(400, u8(at))
     outcome = step.command.outcome(contents, value)
-    before = saved_census()
+    before = saved_header().census
     is_done = step.take(value)
     if is_done { possible.clear() }
     if is_done and step.command is :clear(_) { expect bytes_in_store() == 4096 }
@@ -156,7 +148,7 @@ test "through any run of faults, the counts are exact and no reported commit is 
     contents = checked_contents()
     expect possible.has(contents)
     if contents.hold is some(held) {
-      expect saved_census().unreadable_pages(held) <= before.unreadable_pages(held)
+      expect saved_header().census.unreadable_pages(held) <= before.unreadable_pages(held)
     }
   }
 }

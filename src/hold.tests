@@ -3,7 +3,10 @@ import io
 import system { FakeDisk }
 import ./audit { audit }
 import ./headers { Header }
-import ./helpers { Records, count_by_hand, edit_as, filler, hold_for, long_key, records_in }
+import ./helpers {
+  count_by_hand, downgrade_to, edit_as, filler, hold_for, long_key, overwrite, saved_header,
+  seen_by, ten_leaves,
+}
 import ./layouts { Release }
 import ./page_file
 import ./pager
@@ -13,30 +16,7 @@ import ./tree
 
 with Fs, Disk, FileInfo, FileControl = FakeDisk.new()
 
-fn saved_header() -> Header { pager.open("db", 3, :reading).header }
-
 fn counts() -> List<Int> { count_by_hand(io.read("db/pages")) }
-
-// Opens the store as the release, checks it, and returns its records.
-fn seen_by(release: Release) -> Records {
-  store = pager.open("db", release, :reading)
-  audit(store)
-  records_in(store)
-}
-
-fn downgrade_to(target: Release) -> Size {
-  var store = pager.open("db", 3, :writing)
-  rollback.downgrade(edit store, target)
-}
-
-// Makes a store of ten leaves and their parent, which each fit a page of any layout.
-fn ten_leaves(release: Release) {
-  page_file.create("db")
-  edit_as(
-    release,
-    (edit store) => for i in 0..40 { tree.put(edit store, i.zero_pad(2), filler(990)) },
-  )
-}
 
 test "setting or removing a hold is one commit, which changes nothing else" {
   ten_leaves(2)
@@ -64,7 +44,7 @@ test "a hold that a record is too large for is refused, and the earlier one stay
 
 test "a hold reads the tree only if its release can't open the store" {
   ten_leaves(2)
-  io.open_to_write("db/pages").write_at(4096, filler(11 * 4096))
+  overwrite(1, filler(11 * 4096))
   expect hold_for(2) == 0 and hold_for(3) == 0
   expect hold_for(1) fails Damaged { .. }
   expect saved_header().hold == 3

@@ -3,8 +3,10 @@
 import io
 import system { FakeDisk }
 import ./audit { audit }
-import ./helpers { bytes_in_store, count_by_hand, edit_as, long_key, records_in }
-import ./layouts { Layout, Release }
+import ./helpers {
+  bytes_in_store, count_by_hand, counts_in, downgrade_to, edit_as, long_key, records_in,
+}
+import ./layouts { Release }
 import ./page_file
 import ./pager { Unreadable }
 import ./rollback { Misfit, Refused }
@@ -123,8 +125,7 @@ fn check_hold(model: Model, wanted: Release, target: Release) -> Bool {
 fn check_downgrade(model: Model, target: Release) {
   too_large = misfits(model, target)
   before = io.read("db/pages")
-  var store = pager.open("db", 3, :writing)
-  _ = rollback.downgrade(edit store, target, batch: 20) catch Refused(refusal) {
+  _ = downgrade_to(target, batch: 20) catch Refused(refusal) {
     expect not too_large.is_empty() and refusal.misfits == too_large
     expect io.read("db/pages") == before
     return
@@ -143,8 +144,7 @@ fn check_store(model: Model, hold: Release?) {
   audit(store)
   expect store.header.hold == hold
   if hold is some(held) { expect misfits(model, held).is_empty() }
-  counts = Layout.all.map(layout => Int(store.header.census.count(layout)))
-  expect counts == count_by_hand(io.read("db/pages"))
+  expect counts_in(store.header) == count_by_hand(io.read("db/pages"))
   expect records_in(store) == model.keys().sorted().map(key => (key, model[key]))
   for key, value in model { expect tree.get(edit store, key) == value }
 }

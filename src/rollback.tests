@@ -1,28 +1,13 @@
 import io
 import system { FakeDisk }
-import ./audit { audit }
-import ./helpers { Records, count_by_hand, edit_as, filler, long_key, records_in }
+import ./helpers {
+  count_by_hand, counts_in, downgrade_to, edit_as, filler, long_key, saved_header, seen_by,
+  ten_leaves,
+}
 import ./page_file
 import ./pager { Unreadable }
 
 with Fs, Disk, FileInfo, FileControl = FakeDisk.new()
-
-fn downgrade_to(target: Release, batch: Size = batch_pages) -> Size {
-  var store = pager.open("db", 3, :writing)
-  downgrade(edit store, target, batch)
-}
-
-// Opens the store as the release, checks it, and returns its records.
-fn seen_by(release: Release) -> Records {
-  store = pager.open("db", release, :reading)
-  audit(store)
-  records_in(store)
-}
-
-fn counts_in_header() -> List<Int> {
-  store = pager.open("db", 3, :reading)
-  Layout.all.map(layout => Int(store.header.census.count(layout)))
-}
 
 test "a downgrade splits leaves and branches, and keeps every record" {
   page_file.create("db")
@@ -51,12 +36,15 @@ test "one leaf can become a tree of three levels" {
 }
 
 test "pages that the target can read are left alone" {
-  page_file.create("db")
-  edit_as(1, (edit store) => for i in 0..40 { tree.put(edit store, i.zero_pad(2), filler(990)) })
+  ten_leaves(1)
   edit_as(3, (edit store) => tree.put(edit store, "17", "short"))
   expect downgrade_to(2) == 1
   expect count_by_hand(io.read("db/pages")) == [10, 1, 0]
   expect downgrade_to(2) == 0 and downgrade_to(3) == 0
+}
+
+fn misfits(sizes: [Size]) -> List<Misfit> {
+  sizes.map(size => Misfit { key: concat(["{size}"]), size })
 }
 
 test "records that can't fit are all named, and nothing changes" {
@@ -78,13 +66,8 @@ test "records that can't fit are all named, and nothing changes" {
   expect seen_by(2).size == 3
 }
 
-fn misfits(sizes: [Size]) -> List<Misfit> {
-  sizes.map(size => Misfit { key: concat(["{size}"]), size })
-}
-
 test "a downgrade doesn't start on a damaged tree" {
-  page_file.create("db")
-  edit_as(3, (edit store) => for i in 0..40 { tree.put(edit store, i.zero_pad(2), filler(990)) })
+  ten_leaves(3)
   io.open_to_write("db/pages").write_at(11 * 4096 + 100, "?")
   before = copy Fs.files
   expect downgrade_to(1, batch: 1) fails seals.Damaged { .. }
@@ -107,10 +90,9 @@ test "a downgrade doesn't start if the counts disagree with the tree" {
 }
 
 test "a downgrade commits after each batch" {
-  page_file.create("db")
-  edit_as(3, (edit store) => for i in 0..40 { tree.put(edit store, i.zero_pad(2), filler(990)) })
+  ten_leaves(3)
 
-  // There are ten leaves and their parent, and none has to split.
+  // None of the pages has to split.
   (batch, commits) = each<(Size, Size)>((1, 10), (4, 3), (batch_pages, 1))
   expect downgrade_to(1, batch) == 11
   expect pager.open("db", 1, :reading).header.commits == 1 + commits
@@ -139,7 +121,7 @@ test "a disk error at any step of several batches keeps every record, and exact 
   _ = pager.open("db", 3, :writing)
   Disk.restart(each(0..3))
   expect seen_by(3) == before
-  expect count_by_hand(io.read("db/pages")) == counts_in_header()
+  expect count_by_hand(io.read("db/pages")) == counts_in(saved_header())
 
   _ = downgrade_to(1)
   expect seen_by(1) == before

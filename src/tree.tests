@@ -1,7 +1,10 @@
 import io
 import system { FakeDisk }
 import ./audit { audit }
-import ./helpers { count_by_hand, edit_as, filler, long_key, new_store, records_in }
+import ./helpers {
+  count_by_hand, counts_in, edit_as, filler, long_key, new_store, records_in, saved_header,
+  ten_leaves,
+}
 import ./page_file
 import ./seals { Damaged }
 
@@ -10,10 +13,6 @@ with Fs, Disk, FileInfo, FileControl = FakeDisk.new()
 fn height(edit store: Pager) -> Int {
   root = store.header.root else return 0
   Int(store.with_node(root, node => node.level)) + 1
-}
-
-fn counted(store: Pager) -> List<Int> {
-  Layout.all.map(layout => Int(store.header.census.count(layout)))
 }
 
 test "records are found in a tree of several levels, whatever order they came in" {
@@ -26,18 +25,16 @@ test "records are found in a tree of several levels, whatever order they came in
   expect records_in(store) == List.filled_by(300, i => (long_key(i), filler(700)))
   for i in 0..300 { expect get(edit store, long_key(i)) == filler(700) }
   expect get(edit store, long_key(300)) is none and get(edit store, "a") is none
-  expect counted(store) == count_by_hand(io.read("db/pages"))
+  expect counts_in(store.header) == count_by_hand(io.read("db/pages"))
 }
 
 test "keys that arrive in order fill their pages" {
-  var store = new_store(1)
-  for i in 0..40 { put(edit store, i.zero_pad(2), filler(990)) }
-  expect counted(store) == [10 + 1, 0, 0]
+  ten_leaves(1)
+  expect counts_in(saved_header()) == [10 + 1, 0, 0]
 }
 
 test "an edit converts only the page that it writes" {
-  page_file.create("db")
-  edit_as(1, (edit store) => for i in 0..40 { put(edit store, i.zero_pad(2), filler(990)) })
+  ten_leaves(1)
   edit_as(3, (edit store) => put(edit store, "17", "short"))
   expect count_by_hand(io.read("db/pages")) == [10, 0, 1]
 }
@@ -45,7 +42,7 @@ test "an edit converts only the page that it writes" {
 test "a key without the shared prefix splits a packed page into many" {
   var store = new_store(3)
   for i in 0..500 { put(edit store, long_key(i), []) }
-  expect counted(store) == [0, 0, 1]
+  expect counts_in(store.header) == [0, 0, 1]
 
   put(edit store, "a", [])
   store.commit()
