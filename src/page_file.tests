@@ -51,13 +51,7 @@ test "a power cut at any point leaves the old commit or the new" {
   Disk.garbles_torn_writes = true
   cut = each(0..=20)
   Disk.power_loss_after = cut
-  was_saved = {
-    fill_store(4)
-    true
-  } catch _ {
-    false
-  }
-
+  was_saved = fill_store(4) succeeds
   if cut == 20 { expect was_saved }
 
   Disk.restart(each(0..10))
@@ -109,9 +103,7 @@ test "the page file may be a link within its folder" {
 test "a journal isn't applied to a page file from a backup" {
   leave_journal()
   io.save("db/pages", headers.encode(Header {}) + seals.seal(1, []))
-  expect open("db", :writing) fails Damaged {
-    problem: "the journal doesn't belong to the page file",
-  }
+  expect open("db", :writing) fails Damaged { problem: foreign }
 
   io.remove("db/pages")
   expect create("db") fails io.Error { reason: :exists, .. }
@@ -214,25 +206,48 @@ test "a journal that can't be this file's next commit is refused, and nothing ch
   expect Fs.files == before
 }
 
-// The commit takes a store from 3 pages to 5, counting the header.
-test "a journal is accepted beside just the page files that its commit could have left" {
-  before = Header { commits: 1, page_count: 3, root: 1, census: Census.of(2, 0, 0) }
-  after = Header { commits: 2, page_count: 5, root: 1, census: Census.of(4, 0, 0) }
-  stored = Header { ..before, commits: each(0..=3), page_count: each(2, 3, 4, 5, 6) }
+// Makes a page file of this size, beside the journal of a commit from `before` to `after`. The test
+// is run with each of three headers in the file: `stored`, the commit's own and a torn one. Returns
+// whether the commit could have left that header.
+fn plant_commit(before: Header, after: Header, ids: [PageId], stored: Header, size: Size) -> Bool {
   (image, could_be_left) = each<(List<u8>, Bool)>(
     (headers.encode(stored), stored == before),
     (headers.encode(after), true),
     (headers.encode(after)[..2048] + headers.encode(before)[2048..], true),
   )
 
-  size = each(3, 5) * page_size + each(-1, 0, 1)
-  added = each<List<PageId>>([3, 4], [3], [4])
   create("db")
   io.save("db/pages", image)
   io.open_to_write("db/pages").resize(size)
-  plant_journal(3, after, added)
+  plant_journal(before.page_count, after, ids)
+  could_be_left
+}
+
+// The commit takes a store from 3 pages to 5, counting the header.
+test "a journal is accepted beside just the page files that its commit could have left" {
+  before = Header { commits: 1, page_count: 3, root: 1, census: Census.of(2, 0, 0) }
+  after = Header { commits: 2, page_count: 5, root: 1, census: Census.of(4, 0, 0) }
+  stored = Header { ..before, commits: each(0..=3), page_count: each(2, 3, 4, 5, 6) }
+  size = each(3, 5) * page_size + each(-1, 0, 1)
+  added = each<List<PageId>>([3, 4], [3], [4])
+  could_be_left = plant_commit(before, after, added, stored, size)
 
   if could_be_left and 3 * page_size <= size <= 5 * page_size and added.size == 2 {
+    expect open("db", :writing).header == after
+  } else {
+    expect open("db", :writing) fails Damaged { problem: foreign }
+  }
+}
+
+// The commit takes a store from 4 pages to fewer, counting the header.
+test "a journal that shrinks the file is accepted only for a clear, and beside its own file" {
+  before = Header { commits: 1, page_count: 4, root: 1, census: Census.of(3, 0, 0) }
+  after = each(Header { commits: 2 }, one_page(2))
+  stored = Header { ..before, commits: each(0..=3), page_count: each(3, 4, 5) }
+  size = each(1, 2, 4) * page_size + each(-1, 0, 1)
+  could_be_left = plant_commit(before, after, [], stored, size)
+
+  if could_be_left and page_size <= size <= 4 * page_size and after.root is none {
     expect open("db", :writing).header == after
   } else {
     expect open("db", :writing) fails Damaged { problem: foreign }
@@ -247,12 +262,6 @@ test "a page file of the wrong size is refused" {
 }
 
 fn clear_store() { open("db", :clearing).clear() }
-
-// Returns whether the clear reported success.
-fn try_to_clear() -> Bool {
-  clear_store() catch _ { return false }
-  true
-}
 
 test "a clear leaves only a header, for good, and the store can be filled again" {
   create("db")
@@ -273,7 +282,7 @@ test "a power cut at any point of a clear leaves every page or none" {
   Disk.garbles_torn_writes = true
   cut = each(0..=20)
   Disk.power_loss_after = cut
-  was_cleared = try_to_clear()
+  was_cleared = clear_store() succeeds
   if cut == 20 { expect was_cleared }
 
   Disk.restart(each(0..10))
@@ -290,7 +299,7 @@ test "whichever step of a clear the disk fails, the next clear gives back the ro
   fill_store(4)
   Disk.truncate_always_writes = false
   Disk.failing_changes = [each(0..=20)]
-  _ = try_to_clear()
+  clear_store() catch _ {}
   Disk.failing_changes = []
 
   clear_store()
@@ -306,7 +315,7 @@ test "whatever stops the clear of a file of the wrong size, the next one empties
   Disk.truncate_always_writes = false
   (is_power_cut, after, seed) = (each(false, true), each(0..=20), each(0..10))
   if is_power_cut { Disk.power_loss_after = after } else { Disk.failing_changes = [after] }
-  was_cleared = try_to_clear()
+  was_cleared = clear_store() succeeds
   if after == 20 { expect was_cleared }
 
   Disk.failing_changes = []
@@ -333,7 +342,7 @@ test "wherever a commit and then a clear stop, the next clear needs room only fo
   before = stored_count()
   leave_room_for_clear()
   Disk.failing_changes = [each(0..=20)]
-  _ = try_to_clear()
+  clear_store() catch _ {}
   expect stored_count() == 0 or stored_count() == before
 
   Disk.failing_changes = []
@@ -341,28 +350,4 @@ test "wherever a commit and then a clear stop, the next clear needs room only fo
   clear_store()
   Disk.restart(each(0..5))
   expect bytes_in_store() == page_size and stored_count() == 0
-}
-
-// The commit takes a store from 4 pages to fewer, counting the header.
-test "a journal that shrinks the file is accepted only for a clear, and beside its own file" {
-  before = Header { commits: 1, page_count: 4, root: 1, census: Census.of(3, 0, 0) }
-  after = each(Header { commits: 2 }, one_page(2))
-  stored = Header { ..before, commits: each(0..=3), page_count: each(3, 4, 5) }
-  (image, could_be_left) = each<(List<u8>, Bool)>(
-    (headers.encode(stored), stored == before),
-    (headers.encode(after), true),
-    (headers.encode(after)[..2048] + headers.encode(before)[2048..], true),
-  )
-
-  size = each(1, 2, 4) * page_size + each(-1, 0, 1)
-  create("db")
-  io.save("db/pages", image)
-  io.open_to_write("db/pages").resize(size)
-  plant_journal(4, after, [])
-
-  if could_be_left and page_size <= size <= 4 * page_size and after.root is none {
-    expect open("db", :writing).header == after
-  } else {
-    expect open("db", :writing) fails Damaged { problem: foreign }
-  }
 }

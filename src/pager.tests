@@ -21,14 +21,14 @@ test "a release opens its own pages and older ones, and no others" {
   (writer, reader) = (each(1..=3), each(1..=3))
   two_pages(writer)
   before = copy Fs.files
-  was_opened = {
-    _ = open("db", reader, each(:reading, :writing))
-    true
-  } catch Unreadable(_) {
-    false
+  access = each(Access.reading, :writing)
+  if reader >= writer {
+    expect open("db", reader, access) succeeds
+  } else {
+    expect open("db", reader, access) fails Unreadable { .. }
   }
 
-  expect was_opened == (reader >= writer) and Fs.files == before
+  expect Fs.files == before
 }
 
 test "a page is converted when it's written, and not when it's read" {

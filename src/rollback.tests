@@ -105,13 +105,7 @@ test "a disk error at any step of several batches keeps every record, and exact 
 
   good_changes = each(0..=50)
   Disk.failing_changes = [good_changes]
-  is_done = {
-    _ = downgrade_to(1, batch: 1)
-    true
-  } catch _ {
-    false
-  }
-
+  is_done = downgrade_to(1, batch: 1) succeeds
   if good_changes == 0 { expect not is_done }
   if good_changes == 50 { expect is_done }
   Disk.failing_changes = []
@@ -135,13 +129,7 @@ test "a power cut between or during batches keeps every record, and the downgrad
   Disk.garbles_torn_writes = true
   cut = each(0..=50)
   Disk.power_loss_after = cut
-  is_done = {
-    _ = downgrade_to(1, batch: 1)
-    true
-  } catch _ {
-    false
-  }
-
+  is_done = downgrade_to(1, batch: 1) succeeds
   if cut == 50 { expect is_done }
 
   Disk.restart(each(0..4))
