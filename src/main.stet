@@ -17,7 +17,7 @@ import ./rollback { Refused }
 import ./script { BadLine }
 import ./seals { Damaged }
 import ./tree { BadRecord }
-import ./turns { Busy, max_wait_for_readers }
+import ./turns { Busy }
 import ./walk
 
 // Every command gets its store from pager.open, which is where a release is refused, as the
@@ -105,7 +105,7 @@ fn run(session: Session, command: Command) -> Exit {
     :run => run_script(session)
     :get(key) => {
       var store = session.open(:reading)
-      value = tree.get(edit store, raw(key)) else return complain(:answer_no, "there's no such key")
+      value = tree.get(edit store, raw(key)) else return complain(:answer_no, reports.no_such_key)
       io.write_stdout(concat([value, "\n"]))
     }
     :scan => {
@@ -118,15 +118,28 @@ fn run(session: Session, command: Command) -> Exit {
       io.write_stdout(reports.blockers(found, target))
       if found.pages > 0 { return :answer_no }
     }
-    :downgrade(target) => return downgrade(session, target)
-    :hold(target) => return hold(session, target)
+    :downgrade(target) => {
+      var store = session.open(:writing)
+      converted = rollback.downgrade(edit store, target) catch Refused(refusal) {
+        return refuse(:downgrade, refusal, target)
+      }
+
+      io.write_stdout(reports.downgraded(converted, target))
+    }
+    :hold(target) => {
+      to_convert = rollback.hold(session.open(:writing), target) catch Refused(refusal) {
+        return refuse(:hold, refusal, target)
+      }
+
+      io.write_stdout(reports.held(to_convert, target))
+    }
     :unhold => {
       rollback.unhold(session.open(:writing))
-      io.write_stdout("no hold\n")
+      io.write_stdout(reports.no_hold)
     }
     :check => {
       audit(session.open(:reading))
-      io.write_stdout("every page is sound, and the counts are exact\n")
+      io.write_stdout(reports.checked)
     }
   }
 
@@ -157,30 +170,14 @@ fn run_script(session: Session) {
     :commit => {
       store.commit()
       commits += 1
-      io.write_stdout("committed {commits}\n")
+      io.write_stdout(reports.committed(commits))
     }
   })
 }
 
-fn downgrade(session: Session, target: Release) -> Exit {
-  var store = session.open(:writing)
-  converted = rollback.downgrade(edit store, target) catch Refused(refusal) {
-    io.write_stdout(reports.misfits(refusal.misfits, target))
-    return complain(:answer_no, reports.downgrade_refused(refusal.misfits.size))
-  }
-
-  io.write_stdout(reports.downgraded(converted, target))
-  :done
-}
-
-fn hold(session: Session, target: Release) -> Exit {
-  to_convert = rollback.hold(session.open(:writing), target) catch Refused(refusal) {
-    io.write_stdout(reports.misfits(refusal.misfits, target))
-    return complain(:answer_no, reports.hold_refused(refusal.misfits.size))
-  }
-
-  io.write_stdout(reports.held(to_convert, target))
-  :done
+fn refuse(request: reports.Request, refusal: Refused, target: Release) -> Exit {
+  io.write_stdout(reports.misfits(refusal.misfits, target))
+  complain(:answer_no, reports.refused(request, refusal.misfits.size))
 }
 
 fn raw(argument: cli.AnyText) -> List<u8> { system.raw_name_bytes(argument.text()) }
@@ -210,7 +207,7 @@ fn has_misplaced_help(words: [Text], command: Str) -> Bool {
 fn main() -> u8 {
   options = cli.read<Options>("pagestore", prints_help: false) catch e {
     if not has_misplaced_help(Env.args().map(word => "{word}"), e.command) { return cli.report(e) }
-    return complain(:bad_input, "put -- first to use -h or --help as a key or a value").code
+    return complain(:bad_input, reports.misplaced_help).code
   }
 
   session = Session {
@@ -224,22 +221,12 @@ fn main() -> u8 {
       BadRecord(problem) => complain(:bad_input, reports.bad_record(problem, session.release))
       BadLine(line) => complain(:bad_input, reports.bad_line(line, session.release))
       Unreadable(refusal) => complain(:unreadable, reports.unreadable(refusal))
-      LaterLayout(later) => complain(
-        :unreadable,
-        "this store has pages in layout {later.number}, which is from a later release",
-      )
-      Damaged(damage) => complain(:damaged, "the store is damaged: {damage.problem}")
-      OutOfPages(_) => complain(:disk_error, "the store has no page numbers left")
-      Busy(_) => complain(
-        :disk_error,
-        "the store is busy, and readers have kept this command waiting for {max_wait_for_readers}",
-      )
-      Replaced(_) =>
-        complain(:disk_error, "the store was removed or replaced while this command ran")
-      Unfinished(commit) => complain(
-        :disk_error,
-        "{commit.cause.unquoted()}. The commit is safe in the journal, and the next write will finish it",
-      )
+      LaterLayout(later) => complain(:unreadable, reports.later_layout(later))
+      Damaged(damage) => complain(:damaged, reports.damaged(damage))
+      OutOfPages(_) => complain(:disk_error, reports.out_of_pages)
+      Busy(_) => complain(:disk_error, reports.busy())
+      Replaced(_) => complain(:disk_error, reports.replaced)
+      Unfinished(commit) => complain(:disk_error, reports.unfinished(commit))
       io.Error(error) => complain(:disk_error, error.unquoted())
     }
   }

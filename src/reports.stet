@@ -1,12 +1,16 @@
-// The words that the command prints.
+// The words that the command prints: first its answers, and then its complaints. Only the help, and
+// complaints about the command line or from the system, get theirs elsewhere.
 import ./escapes { escape_key, escape_value }
-import ./headers { Header }
+import ./headers { Header, LaterLayout }
 import ./layouts { Layout, Release, can_read, max_key_size, newest_release, written_by }
 import ./nodes { Cell }
+import ./page_file { Unfinished }
 import ./pager { Unreadable }
 import ./rollback { Blockers, Misfit }
 import ./script { BadLine }
+import ./seals { Damaged }
 import ./tree { BadRecord }
+import ./turns { max_wait_for_readers }
 
 // Counts have no commas, so that a script can read them.
 fn pages(count: Int) -> Text {
@@ -40,6 +44,8 @@ pub fn status(header: Header) -> Text {
   text
 }
 
+pub fn committed(commits: Int) -> Text { "committed {commits}\n" }
+
 pub fn cleared(records: Size) -> Text {
   if records == 1 { "cleared 1 record\n" } else { "cleared {records} records\n" }
 }
@@ -61,16 +67,8 @@ pub fn misfits(records: [Misfit], target: Release) -> Text {
   text
 }
 
-pub fn downgrade_refused(misfit_count: Size) -> Text {
-  "the downgrade wasn't started, because {misfit_count.with_noun("record", "records")} can't fit"
-}
-
 pub fn downgraded(converted: Size, target: Release) -> Text {
   "converted {pages(converted)}, and release {target} can open the store\n"
-}
-
-pub fn hold_refused(misfit_count: Size) -> Text {
-  "the hold wasn't set, because {misfit_count.with_noun("record", "records")} can't fit"
 }
 
 pub fn held(to_convert: Size, target: Release) -> Text {
@@ -81,11 +79,31 @@ pub fn held(to_convert: Size, target: Release) -> Text {
   "held for release {target}, with {pages(to_convert)} still to convert\n"
 }
 
+pub const no_hold = "no hold\n"
+pub const checked = "every page is sound, and the counts are exact\n"
+
+pub const no_such_key = "there's no such key"
+pub const misplaced_help = "put -- first to use -h or --help as a key or a value"
+
+// What a record that's too large for the target can stop.
+pub table Request | when_refused: Str {
+  downgrade       | "the downgrade wasn't started"
+  hold            | "the hold wasn't set"
+}
+
+pub fn refused(request: Request, misfit_count: Size) -> Text {
+  "{request.when_refused}, because {misfit_count.with_noun("record", "records")} can't fit"
+}
+
 pub fn unreadable(refusal: Unreadable) -> Text {
   parts = Layout.all
     .filter(layout => not can_read(refusal.release, layout) and refusal.census.count(layout) > 0)
     .map(layout => "{pages(refusal.census.count(layout))} in layout {layout.number}")
   "release {refusal.release} can't open this store, which has {parts.join(" and ")}"
+}
+
+pub fn later_layout(later: LaterLayout) -> Text {
+  "this store has pages in layout {later.number}, which is from a later release"
 }
 
 pub fn bad_record(problem: BadRecord, release: Release) -> Text {
@@ -112,4 +130,17 @@ pub fn bad_line(line: BadLine, release: Release) -> Text {
 
 fn over_limit(size: Size, layout: Layout) -> Text {
   "{size} bytes, and layout {layout.number} takes at most {layout.max_record_size}"
+}
+
+pub fn damaged(damage: Damaged) -> Text { "the store is damaged: {damage.problem}" }
+
+pub const out_of_pages = "the store has no page numbers left"
+pub const replaced = "the store was removed or replaced while this command ran"
+
+pub fn busy() -> Text {
+  "the store is busy, and readers have kept this command waiting for {max_wait_for_readers}"
+}
+
+pub fn unfinished(commit: Unfinished) -> Text {
+  "{commit.cause.unquoted()}. The commit is safe in the journal, and the next write will finish it"
 }
