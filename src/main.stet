@@ -1,15 +1,17 @@
 // pagestore [--release N] [--kill-at STEP] STORE COMMAND
 //
-// Reads the command line, runs one command as the chosen release, and turns failures into exit
-// codes.
+// Runs one command as the chosen release, and turns each failure into an exit code. The commands
+// and options are in command_line.stet, and the words that are printed are in reports.stet. The
+// claims at the top are about the whole program: they say which functions may reach a store.
 import cli
 import io
 import system
 import ./audit { audit }
+import ./command_line { Command, Options }
 import ./folders { Replaced }
-import ./fuse { Fuse, StepNumber }
+import ./fuse { Fuse }
 import ./headers { LaterLayout }
-import ./layouts { Release, newest_release }
+import ./layouts { Release }
 import ./page_file { Access, PageFile, Unfinished }
 import ./pager { OutOfPages, Pager, Unreadable }
 import ./reports
@@ -43,33 +45,6 @@ claim never uses Pager.commit_hold except [rollback.hold, rollback.unhold]
 
 // Nothing but Pager.clear makes the commit that empties the file.
 claim never uses PageFile.clear except [Pager.clear]
-
-// Keeps records in a tree of pages, and says when an older release can safely open them.
-data Options {
-  store: cli.File,                    // the store's folder
-  release: Release = newest_release,  // the release to act as
-  kill_at: StepNumber?,               // die at this step of writing to the disk
-  command: Command,
-}
-
-type Command =
-  | create  // make an empty store
-  | put(key: cli.AnyText, value: cli.AnyText)  // add or replace a record
-  | get(key: cli.AnyText)  // print a record's value
-  | delete(key: cli.AnyText)  // remove a record, if it's there
-  | clear  // remove every record, and give back the store's room
-  | run  // make the edits on standard input: put KEY VALUE, delete KEY, commit
-  | scan  // print every record, in the order of their keys
-  | status  // print the count for each layout, and which releases can open the store
-  | blockers(target: Release)  // say what blocks a rollback to release TARGET
-  | downgrade(target: Release)  // convert the pages that release TARGET can't read
-  | hold(target: Release)  // have every release write only what release TARGET can read
-  | unhold  // remove the hold
-  | check  // read every page, and compare it with the counts
-
-Options is cli.Cli {
-  store as "STORE", release as "-r --release N", kill_at as "--kill-at STEP", command as "COMMAND"
-}
 
 table Exit   | code: u8 {
   done       | 0
@@ -187,33 +162,17 @@ fn complain(exit: Exit, message: Str) -> Exit {
   exit
 }
 
-// Whether a -h or --help comes where it may have been meant as a key or a value. `command` is the
-// one that the parser had reached.
-fn has_misplaced_help(words: [Text], command: Str) -> Bool {
-  if command is not "put" | "get" | "delete" { return false }
-
-  // The parser also reaches it in `STORE help put`.
-  var operands = List<Text>(), is_option_value = false
-  for word in words {
-    if word == "--" { break }
-    if word is "-h" | "--help" { return operands.get(1) != "help" }
-    if not word.starts_with("-") and not is_option_value { operands.push(word) }
-    is_option_value = word is "-r" | "--release" | "--kill-at"
-  }
-
-  false
-}
-
 fn main() -> u8 {
   options = cli.read<Options>("pagestore", prints_help: false) catch e {
-    if not has_misplaced_help(Env.args().map(word => "{word}"), e.command) { return cli.report(e) }
+    words = Env.args().map(word => "{word}")
+    if not command_line.has_misplaced_help(words, e.command) { return cli.report(e) }
     return complain(:bad_input, reports.misplaced_help).code
   }
 
   session = Session {
     folder: options.store.path(),
-    release: options.release,
-    fuse: Fuse(options.kill_at),
+    release: options.settings.release,
+    fuse: Fuse(options.settings.kill_at),
   }
 
   exit = run(session, options.command) catch failure {

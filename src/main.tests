@@ -47,7 +47,9 @@ const needs_dashes = "put -- first to use -h or --help as a key or a value"
 test "-h in place of a key or a value is refused, unless -- comes first" with scenarios {
   with_store(() => {
     expect output("db put -- -h --help") == ""
-    for command in ["put k -h", "delete -h", "get -h", "put --help v", "put -r -h"] {
+    for command in [
+      "put k -h", "delete -h", "get -h", "put --help v", "put -r -h", "-r1 put help -h",
+    ] {
       expect run_command("db {command}") == failure(2, needs_dashes)
     }
 
@@ -65,6 +67,7 @@ test "help is printed anywhere else" with scenarios {
       "db scan -h",
       "db help put",
       "db -r 1 help get -h",
+      "--kill-at 1 db --release 1 help get -h",
       "get help delete",
     ] {
       expect output(arguments).starts_with("usage: pagestore")
