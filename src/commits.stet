@@ -85,13 +85,7 @@ fn PageFile.save_and_apply(edit self, header: Header, take journal: Journal) {
   // The commit has now happened, whatever fails next.
   @header = header
   @unfinished = journal
-  @apply() catch failure {
-    match failure {
-      // The sync of a page file that has been removed says that it's missing.
-      Replaced(_) | io.Error { reason: :missing, .. } => fail Replaced {}
-      io.Error(cause) => fail Unfinished { cause }
-    }
-  }
+  folders.missing_as_replaced(() => @apply()) catch io.Error(cause) { fail Unfinished { cause } }
 }
 
 // Finishes the unfinished commit, by putting its pages in the file and removing its journal.

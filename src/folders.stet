@@ -2,9 +2,16 @@
 // written as `journal.new`, which nothing reads, and is saved by being renamed.
 //
 // A store may be removed or replaced while a command runs, and these names are then another
-// store's. So a name is used only in an open folder that still has the command's own page file.
-// Whoever changes a name, `create` included, locks the folder first, so that no store can be
-// created between that check and the change.
+// store's. So each use of a name is checked, in one of three ways:
+//
+//   - A name is changed in a locked folder, once that's found to have the command's own page file.
+//     `create` takes the lock too, so no store can be created between the check and the change.
+//   - The journal is opened first, and is read only if the page file is found after that. This
+//     takes no lock, and can be done by path if the folder can't be opened.
+//   - A draft that couldn't be saved is removed under the lock, from whichever store now has it.
+//     So that's checked by the draft's own identity, and not by the page file's.
+//
+// A command whose page file or folder is no longer there fails with `Replaced`.
 import file_details
 import io
 import ./journals { Journal }
@@ -13,33 +20,47 @@ const pages_name = "pages"
 const journal_name = "journal"
 const draft_name = "journal.new"
 
-// `pages` identifies the page file that the command has open.
-pub type StoreFolder { path: Path, pages: io.Stat }
+// These can't be built from the constants. A Path treats a Str as data, whose links it follows by
+// other rules, and the limits in package.stet can't trace a Literal.
+pub fn pages_path(folder: Path) -> Path { "{folder}/pages" }
+fn journal_path(folder: Path) -> Path { "{folder}/journal" }
+
+expect pages_path("db").display() == "db/{pages_name}"
+expect journal_path("db").display() == "db/{journal_name}"
+
+// The identity is that of the page file which the command has open.
+pub type StoreFolder { path: Path, page_file_identity: io.Stat }
 
 // The page file that the command opened is no longer in the folder.
 pub data Replaced {}
 
-pub fn pages_path(folder: Path) -> Path { "{folder}/pages" }
+// Does some work on a store that was there when the command opened it. So if its folder or its page
+// file is said to be missing, as the sync of a removed file says, the store has gone since.
+pub fn missing_as_replaced<T: Owned>(work: fn() -> T fails io.Error | Replaced) -> T {
+  work() catch io.Error { reason: :missing, .. } { fail Replaced {} }
+}
 
-pub fn create(path: Path, pages: [u8]) {
+pub fn create(path: Path, header_image: [u8]) {
   claim before io.Folder.save_new(_, _, _, _, _) { io.Folder.lock returned _ }
 
   folder = io.Folder.open_or_create(path)
   _lock = folder.lock()
   if folder.exists(journal_name) { fail folder.error(journal_name, :exists) }
-  folder.save_new(pages_name, pages)
+  folder.save_new(pages_name, header_image)
 }
 
-// `pages` has to stay open, or another file could be given its identity.
-pub fn StoreFolder.new(path: Path, pages: io.File) -> StoreFolder {
-  StoreFolder { path, pages: pages.stat() }
+// The page file has to stay open, or another file could be given its identity.
+pub fn StoreFolder.new(path: Path, page_file: io.File) -> StoreFolder {
+  StoreFolder { path, page_file_identity: page_file.stat() }
 }
 
 fn StoreFolder.confirm(self, found: io.Stat?) {
-  if not (found is some(pages) and pages.is_same_file(@pages)) { fail Replaced {} }
+  if not (found is some(identity) and identity.is_same_file(@page_file_identity)) {
+    fail Replaced {}
+  }
 }
 
-// `pages` may be a link within the folder, which an open folder doesn't follow.
+// The page file may be a link within the folder, which an open folder doesn't follow.
 fn StoreFolder.real_pages_name(self, folder: io.Folder) -> Text {
   if folder.stat(pages_name)?.kind != :link { return pages_name }
   file_details.resolve_inside_text(@path, pages_name, :follow)
@@ -62,9 +83,7 @@ fn StoreFolder.change<T: Owned>(self, make_change: fn(io.Folder) -> T fails io.E
   make_change(folder)
 }
 
-fn StoreFolder.open(self) -> io.Folder {
-  io.Folder.open_to_edit(@path) catch io.Error { reason: :missing, .. } { fail Replaced {} }
-}
+fn StoreFolder.open(self) -> io.Folder { missing_as_replaced(() => io.Folder.open_to_edit(@path)) }
 
 pub fn StoreFolder.read_journal(self) -> List<u8>? {
   journal = try @open_journal()
@@ -81,7 +100,7 @@ fn StoreFolder.open_journal(self) -> io.File? {
 
 // This is for a reader who may pass through the folder, but not list it, and so can't open it.
 fn StoreFolder.open_journal_by_path(self) -> io.File? {
-  journal = some(io.open("{@path}/journal")) catch io.Error { reason: :missing, .. } { none }
+  journal = some(io.open(journal_path(@path))) catch io.Error { reason: :missing, .. } { none }
   @confirm(io.stat(pages_path(@path)))
   journal
 }

@@ -8,7 +8,7 @@
 part commits, clearing
 
 import io
-import ./folders { Replaced, StoreFolder }
+import ./folders { StoreFolder }
 import ./fuse { Fuse }
 import ./headers { Header }
 import ./journals { Journal }
@@ -31,7 +31,7 @@ pub type PageFile {
 pub fn create(folder: Path) { folders.create(folder, headers.encode(Header {})) }
 
 // Waits for this run's turn, as turns.stet describes. It changes nothing.
-pub fn open(path: Path, access: Access, fuse: Fuse = Fuse(none)) -> PageFile {
+pub fn open(folder_path: Path, access: Access, fuse: Fuse = Fuse(none)) -> PageFile {
   claim io.File.write_at never called, io.File.resize never called
   claim io.save_with never called, io.remove never called, io.rename never called
   claim io.Folder.create_new never called, io.Folder.remove never called
@@ -71,11 +71,11 @@ pub fn open(path: Path, access: Access, fuse: Fuse = Fuse(none)) -> PageFile {
     keeps_all_or_none(journal.old_page_count(), result.header)
   }
 
-  pages = folders.pages_path(path)
-  file = if access is :reading { io.open(pages) } else { io.open_to_write(pages, create: false) }
+  path = folders.pages_path(folder_path)
+  file = if access is :reading { io.open(path) } else { io.open_to_write(path, create: false) }
   if access is :reading { turns.wait_to_read(file) } else { turns.wait_to_write(file) }
 
-  folder = StoreFolder(path, file)
+  folder = StoreFolder(folder_path, file)
   unfinished = read_journal(folder)
   header = if unfinished is some(journal) {
     header_after(file, journal)
