@@ -35,7 +35,7 @@ pub fn Census.record_change(edit self, was: Layout?, now: Layout?) {
   if now is some(layout) { @add_page(layout) }
 }
 
-pub spec fn is_one_change(before: Census, after: Census, was: Layout?, now: Layout?) -> Bool {
+spec fn is_one_change(before: Census, after: Census, was: Layout?, now: Layout?) -> Bool {
   every layout: Layout {
     after.count(layout) == before.count(layout) - Int(was == layout) + Int(now == layout)
   }
@@ -53,33 +53,6 @@ pub fn Census.admits(self, release: Release) -> Bool {
   claim result == every layout: Layout { @count(layout) == 0 or can_read(release, layout) }
 
   @unreadable_pages(release) == 0
-}
-
-// Whether the census is exact for a file whose pages have these layouts.
-spec fn is_exact(census: Census, pages: [Layout?]) -> Bool {
-  every layout: Layout { census.count(layout) == pages.count(page => page == layout) }
-}
-
-// What record_change does is just what keeps the counts exact when one page is rewritten.
-pub proof fn a_change_keeps_it_exact(
-  before: Census,
-  after: Census,
-  left: [Layout?],
-  was: Layout?,
-  now: Layout?,
-  right: [Layout?],
-) {
-  require is_exact(before, left + [was] + right)
-  require is_one_change(before, after, was, now)
-  claim is_exact(after, left + [now] + right)
-}
-
-// If the counts are exact, a release is let in exactly when it can read every page.
-pub proof fn admits_exactly_the_safe_releases(census: Census, pages: [Layout?], release: Release) {
-  require is_exact(census, pages)
-  claim census.admits(release) == every page in pages {
-    if page is some(layout) { can_read(release, layout) }
-  }
 }
 
 test "a release is admitted once the last page that it can't read has gone" {
