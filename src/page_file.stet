@@ -8,6 +8,7 @@
 part commits, clearing
 
 import io
+import system { Disk }
 import ./folders { StoreFolder }
 import ./fuse { Fuse }
 import ./headers { Header }
@@ -32,10 +33,16 @@ pub fn create(folder: Path) { folders.create(folder, headers.encode(Header {})) 
 
 // Waits for this run's turn, as turns.stet describes. It changes nothing.
 pub fn open(folder_path: Path, access: Access, fuse: Fuse = Fuse(none)) -> PageFile {
-  claim io.File.write_at never called, io.File.resize never called
-  claim io.save_with never called, io.remove never called, io.rename never called
-  claim io.Folder.create_new never called, io.Folder.remove never called
-  claim io.Folder.rename never called
+  claim never uses files except [
+    files.read,
+    io.open_to_write,
+    io.Folder.open_to_edit,
+    io.File.lock,
+    io.File.unlock,
+    Disk.lock,
+  ]
+
+  claim before io.open_to_write(_, create) { not create }
 
   // Neither file is read before the lock is held, and only readers share that.
   claim before read_journal(_) { has_turn(access) }
