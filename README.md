@@ -1,26 +1,63 @@
 # pagestore
 
-A tree store whose pages can be in any of three layouts at once. It converts a page in place when
-it's written, counts how many use each layout, and so knows exactly when an older release can open
-it. A downgrade converts pages back, and splits those that no longer fit. A hold keeps the way back
-open while a newer release is tried.
+An app's new version sometimes has to be withdrawn after it has already written to its users' local
+databases. pagestore is a database of keys and values that's made for that day. It knows exactly
+when an older version can safely open a store, and it can convert the store back so that it can.
 
-Build it with `stet build -o pagestore`, and put it on your PATH.
+These are the words that the rest of this file uses:
 
-## A rollback
+- A **store** is a folder that holds records, each of which is a key and a value.
+- A **page** is a block of 4,096 bytes in the store's file, `pages`. The first page is the header,
+  and the records are in a tree of the others.
+- A **layout** is a way of arranging a page's bytes. There are three, and each newer one holds more.
+  A store can have pages in all three at once, and its header counts how many use each.
+- A **release** is a version of the app. Release N reads layouts 1 to N, and converts each page that
+  it changes to layout N. It refuses to open a store that has a page in a newer layout. This one
+  program can act as release 1, 2 or 3.
+- A **downgrade** converts pages back for an older release, and splits those that no longer fit.
+- A **hold** keeps the way back open while a newer release is tried. While a store is held for
+  release N, every release writes only what release N can read.
+- A **commit** is a change that happens completely or not at all. It's saved in a second file, the
+  **journal**, before any page is overwritten, so that it can be finished after a crash.
+
+Build the program with `stet build -o pagestore`, and put it on your PATH. The examples below follow
+on from each other, and start in an empty folder.
+
+## Running a rollback
+
+Release 1 writes a record, and then release 3 writes another to the same page. That converts the
+page, so release 1 is locked out.
 
     $ pagestore db create
     $ pagestore --release 1 db put ann hello
     $ pagestore --release 3 db put photo "$(printf '%01500d' 0)"
     $ pagestore --release 1 db get ann
     pagestore: release 1 can't open this store, which has 1 page in layout 3
+
+To go back to release 1, first ask what's in the way. Run these commands as a release that can open
+the store. Without `--release`, the program acts as release 3.
+
+    $ pagestore db blockers 1
+    1 page to convert for release 1, and 0 of them to split
+    too large: photo has 1505 bytes, and layout 1 takes at most 1000
     $ pagestore db downgrade 1
     too large: photo has 1505 bytes, and layout 1 takes at most 1000
     pagestore: the downgrade wasn't started, because 1 record can't fit
+
+A downgrade never drops a record. So delete or shorten each one that it names, and run it again.
+
     $ printf 'delete photo\nput bo hi there\n' | pagestore db run
     committed 1
-    $ pagestore db blockers 1
-    1 page to convert for release 1, and 0 of them to split
+    $ pagestore db downgrade 1
+    converted 1 page, and release 1 can open the store
+    $ pagestore --release 1 db scan
+    ann hello
+    bo hi there
+
+A downgrade sets no hold, so the next edit by a newer release blocks the rollback again. Here one
+does, and the second downgrade is killed on purpose while it's overwriting a page.
+
+    $ pagestore --release 3 db put ann 'hello again'
     $ pagestore --kill-at 3 db downgrade 1; echo $?
     137
     $ pagestore db status
@@ -32,13 +69,15 @@ Build it with `stet build -o pagestore`, and put it on your PATH.
     release 1: can open it
     release 2: can open it
     release 3: can open it
-    $ pagestore --release 1 db scan
-    ann hello
-    bo hi there
+    $ pagestore --release 1 db get ann
+    hello again
 
-That kill tore a page, but the commit was already in the journal, so the downgrade stands.
+That kill left the page half written, but the commit was already in the journal, so the downgrade
+stands. If `status` says that the release is still blocked, run the downgrade again.
 
-## A trial under a hold
+## Trying a release under a hold
+
+If you hold a store for the old release before the new one writes to it, you can go back at any time.
 
     $ pagestore trial create
     $ pagestore --release 1 trial put ann hello
@@ -67,6 +106,8 @@ Release 3 wrote layout 1, so the return to release 1 took no downgrade. If `hold
 are pages still to convert, edits convert those that they change, and `downgrade` does the rest.
 
 ## Emptying a store
+
+`clear` removes every record and gives back the room, as an app would when its user signs out.
 
     $ pagestore db clear
     cleared 2 records
