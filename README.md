@@ -118,9 +118,6 @@ Every release can then open the store, and write to it with no `create`. A held 
 `clear` also empties a store whose tree pages are damaged, or whose page file has the wrong size.
 It needs room only for its own journal of 4,104 bytes, even if a commit is stuck for lack of room.
 
-Going back to a build of this program from before commit cd22272 isn't supported. After a killed
-`clear`, its writes damage the store, and all that you can then do is `clear` it with this build.
-
 ## Commands
 
 `pagestore [--release N] [--kill-at STEP] STORE COMMAND`, where STORE is a folder.
@@ -146,8 +143,6 @@ Going back to a build of this program from before commit cd22272 isn't supported
 - `--kill-at` ends the program at that step of writing, counting from 1. A commit's steps are saving
   its journal, overwriting each page (which the kill leaves half written), syncing, and removing the journal.
   A `clear` that has pages to give back also cuts the file, before it syncs.
-- Deleting records leaves free pages to be used again, and only `clear` gives back their room. If
-  it's killed once the records are gone, the next write does that. It doesn't overwrite their bytes.
 - Put `--` before a key or a value that might be spelled like an option, as in `put -- "$k" "$v"`.
   Without it, a `-h` or `--help` after `put`, `get` or `delete` is bad input. For their help, run
   `pagestore STORE help put`.
@@ -168,38 +163,67 @@ src/headers.stet and src/journals.stet.
 | 3 | 7 bytes | 3 bytes | 4,000 bytes | Stores the keys' common prefix once |
 
 On a small Linux machine, a million records of 120 bytes load in random order in 1.6 s, and
-downgrade in 0.5 s and 45 MB. A script, and the pages that one commit changes, are held in memory,
-so that load takes 510 MB. Clearing them takes 0.05 s.
+downgrade in 0.5 s and 45 MB. Clearing them takes 0.05 s.
 
 ## Commands at the same time
 
 Readers run together, and need no permission to write. A writer has the store to itself. A reader that
 starts while a writer is waiting goes after it. Any command waits for a writer with no limit, but a
 writer that has waited 30 seconds for readers says that the store is busy, changes nothing and exits 5.
-So pipe a long `scan` into `run`, and not into a `delete` for each key.
-
-Earlier builds and this one keep each other out, but only this one's commands keep to that order.
-It takes a disk whose `flock` and byte-range locks are independent, as Linux's local disks are and
-NFS and a Mac's aren't.
-
-## Replacing a store
 
 You can remove a store and `create` another, or move another folder into its place, while commands
 are running. Each finishes on the store that it opened, or exits 5, and leaves the new one alone.
 
-Copying over a running store's files can damage it, so stop its commands first. Do the same before you
-fill its emptied folder by hand, or by an earlier build's `create`. A running command checks for that,
-but can miss files that arrive in the instant between its check and its next change.
+## Limits
 
-## Damage that may go unnoticed
+**Earlier builds.** A build is a version of this program itself, whichever release it acts as.
+- Going back to a build from before commit cd22272 isn't supported. After a killed `clear`, its writes
+  damage the store, and all that you can then do is `clear` it with this build.
+- A later build that has no `clear` can't finish a killed one. It reports damage and changes nothing,
+  until this build has opened the store to write.
+- A build from before there were holds refuses a held store, even when `status` says that every
+  release can open it. Run `unhold` before you go back to one.
+- Earlier builds and this one keep each other out of a store, but only this one's readers go after a
+  waiting writer.
 
-- **A page that's sealed, but out of date,** as a disk that drops a write leaves. It's noticed only if
-  it contradicts a count, the tree's shape or the hold, which `get` mostly doesn't compare. Otherwise
-  its old contents are read, and `check` passes. That goes for the header, with its hold, and for
-  such a page in the journal, whose CRC can't tell one sealed page from another.
-- **Another store's journal.** Stores have no identity, so it's applied if the page file has the
-  right size, and a header that's torn or has the right counts of commits and pages. For the journal
-  of a `clear`, the right size is any from one page up to what that store had.
+**Pipes and waiting.** A `scan` has the store until nearly all of its output has been read.
+- If a long `scan` feeds a `get` while a writer waits, the `get` stalls until that writer gives up,
+  which takes up to 30 seconds. The `get` is waiting for the writer, and the writer for the `scan`.
+  Save the scan's output in a file first.
+- If a long `scan` feeds a `put` or a `delete` for each key, they give up after 30 seconds each. Pipe
+  the edits into `run` instead, which reads all of its script before it waits for the store.
+- `run` can't tell that its script was cut off between two lines, as when the program that was
+  writing it has died. It commits the lines that it got.
+- The order of waiting commands needs a disk whose `flock` and byte-range locks are independent.
+  They are on Linux's local disks, and they aren't on NFS or a Mac's.
+
+**Copying and restoring.** A store is its whole folder, so copy and restore `pages` and any `journal`
+together.
+- Stop a store's commands before you copy its files or copy over them. Do the same before you fill
+  its emptied folder by hand, or by an earlier build's `create`. A running command checks for that,
+  but can miss files that arrive in the instant between its check and its next change.
+- Stores have no identity. So another store's journal is applied if the page file has the right size,
+  and a header that's torn or has the right counts of commits and pages. For the journal of a `clear`,
+  the right size is any from one page up to what that store had.
+- So if you restore just `pages` after a killed `clear`, the journal that's still there can empty
+  the store again, with no warning.
+
+**Damage.**
+- A disk that drops a write leaves a page that has a good checksum, but is out of date. That's noticed
+  only if it contradicts a count, the tree's shape or the hold, which `get` mostly doesn't compare.
+  Otherwise its old contents are read, and `check` passes. The same goes for the header, with its
+  hold, and for such a page in the journal.
+- If the header is out of date, `status` and `downgrade` may say that a release can open the store
+  when it can't. `check` notices, and so does that release when it reads a page that's too new for it.
+- `scan` and `downgrade` stop at a damaged page. The sound records after it can be had only by `get`.
+
+**Room, memory and privacy.**
+- A script, and the pages that one commit changes, are held in memory. Loading a million records of
+  120 bytes in one commit takes 510 MB.
+- Deleting records leaves free pages to be used again, and only `clear` gives back their room. A
+  downgrade of full pages doubles the file, or more if their keys share long prefixes.
+- `clear` doesn't overwrite the records' bytes. If it's killed, `status` may show no records while
+  they're still in `pages`. They stay there, and take their room, until the next write.
 
 ## What's proved, and what isn't
 
@@ -278,7 +302,8 @@ simulate kills, power cuts and failing disks, alone and one after another, and t
 pages are out of date or contradict each other.
 test/large.py sends real SIGKILLs to a store of 200,000 records, and checks the file with a reader
 of its own. One test replaces the store before each of a command's file operations, and
-test/races.py tries that and the order of waiting commands with real processes.
+test/races.py tries that and the order of waiting commands with real processes. Real power cuts, and
+a disk that's really full, haven't been tried.
 
 The terms that the claims use are in src/pager.stet and src/tallies.stet, and
 `stet prove --list-claims` lists the claims.
