@@ -225,18 +225,12 @@ together.
 - `clear` doesn't overwrite the records' bytes. If it's killed, `status` may show no records while
   they're still in `pages`. They stay there, and take their room, until the next write.
 
-## What's proved, and what isn't
+## What's proved
 
-The proofs about a store have three limits:
-- They assume that each page which is read is undamaged, and they cover the calls that succeed,
-  between one commit and the next.
-- They assume that the journal and the page file are one store's. That a command leaves alone a store
-  which has replaced its own is only tested.
-- They're mostly about the code that a command calls. That each command calls it with the release,
-  key and value that you gave, in a script too, is only tested. So are the words that are printed,
-  the exit codes, and that `get` and `scan` give back what was put.
+The compiler proves these for every input. The proofs about a store assume that each page which is
+read is undamaged, and that the journal and the page file are one store's. They cover the calls that
+succeed, between one commit and the next, and are mostly about the code that a command calls.
 
-Proved:
 - **Who may open a store.** A release never opens a store whose counts include a layout that it
   can't read, even one above 3. The counts of layouts 1 to 3 keep no other release out, and a
   release that's refused changes nothing. So if the counts are exact, they let in just the releases
@@ -246,56 +240,68 @@ Proved:
   header with those counts, and no other page.
 - **The records.** No step of a downgrade loses, changes or repeats a record, or leaves a page in use
   with no link to it. The same goes for a put or a delete, apart from the key that it edits. The
-  keys in a page are always in order. That a record is in the leaf where a search looks for it is
-  only tested, as is what happens to the edited key.
-- **Splitting** a page keeps each of its records or links, once and in order, and each piece fits or
-  has just one of them. A record within a layout's limit fits one of its pages.
+  keys in a page are always in order.
+- **Splitting.** A split keeps each of a page's records or links, once and in order, and each piece
+  fits or has just one of them. A record within a layout's limit fits one of its pages.
 - **A refusal.** A downgrade converts and commits nothing unless its search found no record that's
-  too large, and a refusal holds just what the search found. In any one leaf, the search names the
-  records over the target's limit, each once and with its real size, and no others. That it reaches
-  every leaf and keeps what it found in each is only tested.
+  too large, and a refusal holds just what the search found. In any one page of records, the search
+  names those over the target's limit, each once and with its real size, and no others.
 - **A hold.** Only `hold` and `unhold` change it, and their commit changes no tree page and no
   layout's count. No other commit under a hold raises the count of a layout that the held release
   can't read. A put that succeeds is within the hold's limit. A hold is saved only if the same
-  search as a downgrade's found no record that's too large. That edits and holds which should
-  succeed do, that pages which needn't change are left alone, and that `hold` reads no tree page if
-  it needn't, are only tested.
-- **A clear** makes one commit, which leaves no record, no page but the header, and the same hold.
+  search as a downgrade's found no record that's too large.
+- **A clear.** It makes one commit, which leaves no record, no page but the header, and the same hold.
   No other command's commit leaves the file with fewer pages. The journal is saved, the file is cut
-  and synced, the journal is removed and the folder is synced, in that order, before success is
-  printed. That opening the store for it reads no tree page, and the room that the files then take,
-  are only tested.
+  if it had other pages, the file is synced, the journal is removed and the folder is synced, in that
+  order, before success is printed.
 - **The bytes.** A page in any layout, a header whose counts add up and a journal each read back as
   they were written. A page or a header is decoded only if its checksum and its position are right,
-  and no bytes make those two decoders panic. That a checksum notices damage is only tested.
+  and no bytes make those two decoders panic.
 - **Locks.** Neither file is read until the command has the store's lock, which is shared for a reader
   and exclusive for a writer. A journal is saved or removed only after the folder has been locked and
-  then checked for the command's own page file. That the check is right is only tested.
+  then checked for the command's own page file.
 - **The order of a commit.** No page is overwritten until the journal is durably saved. The journal
   is removed only after each of its pages has been written whole and in its place, and a sync has
   followed the last write. A script's commit isn't reported until all that is done, and a put, a
   delete or a step of a downgrade that failed is never committed.
 
-Checked as it runs:
+`stet prove --list-claims` lists the claims, and their terms are in src/pager.stet and
+src/tallies.stet.
+
+## What's checked as it runs
+
+The program tests each of these itself, every time, and stops if it's false.
+
 - A page that's read has a layout that the release knows.
 - A page that's written fits its layout, and has no record that's too large for the hold.
 - A scan or a downgrade's search meets as many records as are counted, and the search meets as many
   pages to convert.
 - The counts let the older release in before a downgrade reports success.
-- A header's counts add up before it's committed. That's proved to be enough for it to read back.
-- A journal matches the file's size before it's used. That's proved to be enough for it to put back
-  every page that finishing it cuts off, unless it's the journal of a `clear`.
+- A header's counts add up before it's committed, which is enough for it to read back.
+- A journal matches the file's size before it's used. That's enough for it to put back every page
+  that finishing it cuts off, unless it's the journal of a `clear`.
 
-Only tested:
-- What a kill, a power cut or a failing disk leaves behind. The proofs give the order of the steps,
-  and not that the disk keeps what it was sent. So they don't carry the counts, the hold and the
-  records from one commit or run to the next.
-- That the journal's file holds the journal, and has the page file's permissions.
-- That the formats are the documented ones, and that the count of records and the free list are right.
-- That valid edits and downgrades succeed, and that the lock keeps runs apart.
-- That readers go after a waiting writer, and when a writer gives up.
-- That `clear` empties a page file of the wrong size, and needs no room for a stuck commit.
-- That a `-h` in place of a key or a value is refused.
+## What's only tested
+
+- **Crashes.** The counts, the hold and the records survive a kill, a power cut or a failing disk,
+  and carry over from one commit or run to the next. The proofs give the order of the steps, and not
+  that the disk keeps what it was sent.
+- **The commands.** Each uses the release, key and value that you gave, in a script too, and gives the
+  right words and exit code. Valid edits, downgrades and holds succeed. A `-h` in place of a key or a
+  value is refused.
+- **The records.** A put or a delete does the right thing to its own key, a record is in the page where
+  a search looks for it, and `get` and `scan` give back what was put. The count of records and the
+  list of free pages are right.
+- **A refusal.** The search for records that are too large reaches every page of records, and keeps
+  what it found in each.
+- **A hold.** Pages that needn't change are left alone, and `hold` reads no tree page if it needn't.
+- **A clear.** Opening the store for it reads no tree page. It empties a page file of the wrong size,
+  needs no room for a stuck commit, and leaves files that take 4,096 bytes.
+- **The bytes.** The formats are the documented ones, and a checksum notices damage. The journal's
+  file holds the journal, and has the page file's permissions.
+- **Locks.** The lock keeps commands apart, readers go after a waiting writer, and a writer gives up
+  when it should. The check for the command's own page file is right, so a command leaves alone a
+  store that has replaced its own.
 
 The tests compare generated histories with a plain map and with a recount of the file's bytes,
 simulate kills, power cuts and failing disks, alone and one after another, and try stores whose
@@ -305,5 +311,5 @@ of its own. One test replaces the store before each of a command's file operatio
 test/races.py tries that and the order of waiting commands with real processes. Real power cuts, and
 a disk that's really full, haven't been tried.
 
-The terms that the claims use are in src/pager.stet and src/tallies.stet, and
-`stet prove --list-claims` lists the claims.
+Each module's tests are beside it in src/, and those that run whole commands are in src/main.tests
+and src/scenarios/. `stet test --scripts` runs them all, with the scripts in test/.
