@@ -1,7 +1,9 @@
 # Notes
 
 ## Open questions
-None.
+- Should `pagestore - put help -h` exit 2? It prints the help and exits 0 with no edit, which is
+  against rule 13. It takes a STORE that starts with a dash, which is otherwise refused. It's been left
+  as it is, since the ticket in which it was found allowed no answer to change.
 
 ## Rules that must always hold
 1. A release never opens a store that has a page in a layout it can't read, and changes nothing
@@ -11,7 +13,8 @@ None.
 4. If a record can't fit the older layout, the downgrade names every such record and refuses to start.
 5. A commit happens completely or not at all, and one that was reported as done survives a kill or
    a power cut.
-6. A page whose bytes are damaged is reported, and never read as records.
+6. A page whose bytes are damaged is reported, and never read as records. One that's only out of
+   date, or is from another store's journal, need be noticed only as far as README.md's limits say.
 7. While a store is held for release N, no command of any release, killed or not, raises the number
    of pages that release N can't read. So once release N can open it, it can while the hold stands.
 8. A store held for release N has no record too large for it, so `downgrade N` is never refused for one.
@@ -26,56 +29,53 @@ None.
     command's name.
 
 ## Other rules
-- There are three layouts and three releases, with the limits in README.md. Release N reads layouts
-  1 to N. It writes layout N, or the held release's if that's older, and applies that layout's limit.
-- A downgrade sets no hold. Without one, any later edit by a newer release blocks the rollback again.
-- A page that a committed journal has replaced is no longer in the store. So after a kill in a
-  downgrade's last commit, the older release is let in, and takes those pages from the journal.
-- A sealed but out-of-date page, and another store's journal, need be noticed only as far as
-  README.md says.
-- `hold`, `unhold` and `clear` each make one commit, even if the store is already as they'd leave it.
-- `clear` needs a sound header, and room for its own journal. It needs no tree page, no right size of
-  the page file, and no room for a commit that's stuck in the journal, whose count and hold it takes.
-  It refuses a journal that's damaged or doesn't match the file. It first cuts a page file that's too
-  long to the header's size, and that stands if it then fails. It prints the header's count of
-  records, with no commas. Other commands report a wrong size as damage.
-- A build from before there was `clear` can't finish one that was killed. If it's from cd22272 or
-  later, it reports damage and changes nothing, until this build has opened the store to write. An
-  earlier one may damage the store, and isn't supported.
-- A refusal of a large record names the hold only if it's for a release older than the one that's running.
-- Under a hold, a page that a delete leaves mostly empty is still joined with its neighbor, which
-  converts that too. A newer branch that the delete hasn't changed is left alone, however empty.
-- A record that's too large for the hold is damage. It can be read, replaced or deleted, but an edit
-  that would write it to a page again is refused. A hold for a release above 3 is damage too.
-- A build from before there were holds couldn't obey one, and refuses a held store as a later
-  release's. It opens the store again after `unhold`.
-- A store is its whole folder. To copy one, stop its writers, and take `journal` along if it's there.
-  A kill may also leave `journal.new`, which is never read, and which the next commit removes.
-- A command whose store is moved, removed or replaced exits 5 when it next needs the folder. Its
-  commit may have happened in the store that it opened. A reader that has begun to read finishes.
-- The journal gets the page file's owner and permissions, as far as the writer may give them.
-- Reading converts nothing, and neither does deleting a key that isn't there, which succeeds.
-- A store with no records has no tree pages, so every release opens it. Free pages have no layout.
-- Free pages are used again, and only `clear` shrinks the file. A downgrade of full pages doubles it,
-  or more if their keys share long prefixes.
-- A downgrade leaves a page alone if the target can read it, unless a child of that page splits.
-- `blockers` counts a page as one to split if it's too full as it stands. A branch may also have to
-  split because its children do.
-- If the records don't number what the header counts, `scan` prints them and then reports damage,
-  and a downgrade doesn't start. An edit whose counts wouldn't add up is refused as damage.
+
+Who may open a store:
+- A page that a committed journal has replaced is no longer in the store, and a free page has no
+  layout. A store with no records has no tree pages, so every release opens it.
+- A store that counts pages in a layout above 3 is refused by all three releases.
 - A release that can't open a store can't print its status, downgrade it or clear it either.
-- A store that counts pages in a layout above 3 is refused by all three releases, unless a committed
-  journal has replaced the last of those pages.
+
+Edits:
+- Reading converts nothing, and neither does deleting a key that isn't there, which succeeds.
 - A script with a bad line, a record that's too large or no newline at its end makes no edit at all.
   Its end commits. Blank lines, and those that start with `#`, are skipped. If a commit can't be
   reported, as when the output is closed, it stands, and the script stops there with exit code 5.
+- A refusal of a large record names the hold only if it's for a release older than the one that's running.
+- Under a hold, a page that a delete leaves mostly empty is still joined with its neighbor, which
+  converts that too. A newer branch that the delete hasn't changed is left alone, however empty.
+
+Downgrades:
+- A downgrade leaves a page alone if the target can read it, unless a child of that page splits.
+- `blockers` counts a page as one to split if it's too full as it stands. A branch may also have to
+  split because its children do.
+
+Commits:
+- `hold`, `unhold` and `clear` each make one commit, even if the store is already as they'd leave it.
 - After a file error, the commit that was under way may have happened or not. If the disk fills once
   the journal is saved, the store can be read or cleared, but not edited until there's room.
 - Any command that opens the store to write first finishes a commit that a kill left, even if it
   then refuses its own work. `--kill-at` counts those steps too, and does nothing if its step never comes.
   But `clear` writes only that commit's header, in one step, unless the commit leaves no other page.
+- `clear` takes its count and its hold from the header, or from a commit that's stuck in the journal.
+  It refuses a damaged header, and a journal that's damaged or doesn't match the file. It first cuts a
+  page file that's too long to the size that the header gives, and that stands if it then fails.
+  It prints its count with no commas.
+
+Damage:
+- A page file of the wrong size is damage, to every command but `clear`.
+- A record that's too large for the hold is damage. It can be read, replaced or deleted, but an edit
+  that would write it to a page again is refused. A hold for a release above 3 is damage too.
+- If the records don't number what the header counts, `scan` prints them and then reports damage,
+  and a downgrade doesn't start. An edit whose counts wouldn't add up is refused as damage.
+
+The folder, and taking turns:
+- The journal gets the page file's owner and permissions, as far as the writer may give them. A kill
+  may leave `journal.new`, which is never read, and which the next commit removes.
+- A command whose store is moved, removed or replaced exits 5 when it next needs the folder. Its
+  commit may have happened in the store that it opened. A reader that has begun to read finishes.
+- `create`, and each change to a name in the folder, locks the folder for a moment, as `flock` would.
+  So a writer needs permission to list the folder, though a reader doesn't.
 - Only the time that readers have the store counts toward a writer's 30 seconds, and it adds up over
   the whole wait. Writers aren't served in order. A waiting writer that's suspended keeps later
   readers waiting.
-- `create`, and each change to a name in the folder, locks the folder for a moment, as `flock` would.
-  So a writer needs permission to list the folder, though a reader doesn't.
